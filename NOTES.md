@@ -1,0 +1,20 @@
+# Notes
+
+## Open questions about the spec
+- **Is a span every changed value in a row, or one change of wording?** It's one change of wording:
+  all of its values have the same old label and the same new one. So two spans can touch.
+- **What if the requested range cuts a span?** The span is listed only as far as the range goes. The
+  value just outside is still put to the old module, and the line says if the span goes on.
+- **Whose widest label is needed?** The new one's, over the whole range and not just the spans. The
+  old one's is given beside it.
+- **May a ladder have a unit that the old module has no word for?** No, since the wording is kept. A
+  ladder may leave units out and change their sizes.
+
+## Rules that must always hold
+1. A larger value never gets a label that stands for a smaller amount.
+2. Rounding up to a whole larger unit moves to that unit: no 1024 KB, and no 1 hour 60 minutes.
+3. A label is the closest that the ladder can say, in the direction of rounding that I chose.
+4. The words are always the old module's.
+5. Every span that I'm shown was checked against the old module, at both ends and just outside them.
+6. Every value in my range whose wording changes is in a span, and no other value is.
+7. No label in my range is wider than the widest that's reported.
