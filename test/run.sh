@@ -1,0 +1,6 @@
+#!/bin/sh
+# Runs the built program, $PROGRAM, with the C module that's built beside it.
+set -eu
+
+test "$("$PROGRAM" old size 1048575)" = '1024 KB'
+test "$("$PROGRAM" old duration 7199)" = '1 hour 60 minutes'
