@@ -1,0 +1,84 @@
+// The units that a label may use. A unit needn't be a whole number of the one below it, as a year
+// isn't of weeks.
+import ./legacy { Unit, UnitSize }
+
+// The units are largest first, as they are in a label.
+pub type Ladder { pub readonly units: List<Unit> }
+  claim @units.size > 0 and descends(@units)
+
+pub spec fn descends(units: [Unit]) -> Bool {
+  every i in 0..units.size {
+    every j in i + 1..units.size { units[i].size > units[j].size }
+  }
+}
+
+pub type Problem =
+  | empty
+  | unknown_unit(Text)
+  | out_of_order(Text)
+  | bad_size(Text)
+  | not_larger(Text)
+
+pub fn Problem.message(self) -> Text {
+  match self {
+    :empty => "a ladder needs a unit"
+    :unknown_unit(name) => "the old module has no word \"{name}\""
+    :out_of_order(name) => "{name} is repeated or out of order"
+    :bad_size(name) =>
+      "{name} needs a size from 1 to {Int.max_value()}, as a number or a count of an earlier unit"
+    :not_larger(name) => "{name} has to be larger than the unit before it"
+  }
+}
+
+// Takes the units smallest first.
+pub fn Ladder.of(rising: [Unit]) -> Ladder {
+  var units = List<Unit>()
+  for unit in rising {
+    invariant descends(units)
+
+    if units.first() is some(below) and unit.size <= below.size {
+      fail Problem.not_larger(unit.name)
+    }
+
+    units.insert(0, unit)
+  }
+
+  if units.is_empty() { fail Problem.empty }
+  Ladder { units }
+}
+
+// Reads a ladder such as "B,KB=1000,MB=1000KB". Its names have to be among the `known` ones, and in
+// their order, so that a word for more never stands for less. A name alone keeps its known size.
+pub fn Ladder.parse(text: Str, known: [Unit]) -> Ladder {
+  var rising = List<Unit>(), next_allowed = 0
+  for entry in text.split(',') {
+    (word, written_size) = entry.cut('=')
+    name = word.trim()
+    at = known.find_where(unit => unit.name == name) else fail Problem.unknown_unit(name)
+    if at < next_allowed { fail Problem.out_of_order(name) }
+    next_allowed = at + 1
+
+    size = if written_size is some(written) {
+      parse_size(written.trim(), rising) else fail Problem.bad_size(name)
+    } else {
+      known[at].size
+    }
+
+    rising.push(Unit { name, size })
+  }
+
+  Ladder.of(rising)
+}
+
+const digits = ascii_set("0123456789")
+
+// Reads "1000", or "1000KB" if KB is one of the earlier units.
+fn parse_size(text: Str, earlier: [Unit]) -> UnitSize? {
+  digits_end = text.skip(0, digits)
+  count = try text[..digits_end].to_int()
+  name = text[digits_end..].trim()
+  if name.is_empty() { return UnitSize.of(count) }
+
+  unit = try earlier.first_where(each_unit => each_unit.name == name)
+  UnitSize.of(try count.checked_mul(unit.size))
+}
