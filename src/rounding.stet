@@ -1,0 +1,42 @@
+// The new choice of units and rounding. The whole value is rounded first, to an amount that the
+// ladder can say, and only then is it split into units. So there's never anything left to carry.
+import ./ladder { Ladder }
+import ./legacy { Unit, Value }
+
+pub type Direction = nearest | down | up
+
+// How many units a label may span, counting down from the largest that it has.
+pub type PartLimit = Int where it >= 1
+
+pub data Style { ladder: Ladder, parts: PartLimit, direction: Direction }
+
+// What a label stands for. Rounding up can take it past the largest Int.
+pub type Amount = i128
+
+// This stands in for the unit above the top of the ladder. No amount reaches it.
+const out_of_reach: Amount = 1 << 64
+
+// Returns the amount that the value's label stands for.
+pub fn Style.round(self, value: Value) -> Amount {
+  // `below` is the most that the units so far can say without passing the value, and the next thing
+  // that they can say is `step` above it.
+  var below: Amount = 0, step = out_of_reach, shown = 0
+  for unit in @ladder.units {
+    if shown == @parts { break }
+    whole = (value - below) / unit.size * unit.size
+    below += whole
+
+    // A larger unit can end the step early, as a year ends the 53rd week.
+    step = min(step - whole, unit.size)
+    if below > 0 { shown += 1 }
+  }
+
+  rest = value - below
+  goes_up = match @direction {
+    :nearest => rest >= step - rest
+    :down => false
+    :up => rest > 0
+  }
+
+  if goes_up { below + step } else { below }
+}
