@@ -20,3 +20,30 @@ test "a value that isn't a count of bytes or seconds is refused" with scenarios 
     }
   })
 }
+
+test "label carries, and by default has the old units and number of parts" with scenarios {
+  with_tool(() => {
+    expect run_command("label size 3145728 1048575 1536") == printed(["3 MB", "1 MB", "2 KB"])
+    expect run_command("label duration 7199 3725") == printed(["2 hours", "1 hour 2 minutes"])
+  })
+}
+
+test "the ladder, the parts and the direction can be chosen" with scenarios {
+  with_tool(() => {
+    expect run_command("label size 999500 --ladder B,KB=1000,MB=1000KB") == printed(["1 MB"])
+    expect run_command("label size 1536 --parts 2") == printed(["1 KB 512 B"])
+    expect run_command("label duration 7199 --round down") == printed(["1 hour 59 minutes"])
+  })
+}
+
+test "a bad style is refused, with the reason" with scenarios {
+  with_tool(() => {
+    expect run_command("label size 1 --ladder B,KiB") == CommandResult {
+      exit_code: 2,
+      stderr: "friendly: --ladder: the old module has no word \"KiB\"\n",
+    }
+
+    expect run_command("label size 1 --parts 0").exit_code == 2
+    expect run_command("label size 1 --round sideways").exit_code == 2
+  })
+}
