@@ -1,0 +1,71 @@
+// Cuts a range of values at every boundary between labels, old or new, without visiting each value.
+import ./labels
+import ./legacy { Kind, Legacy, Value }
+import ./rounding { Style }
+
+// Both ends are included.
+pub data Range { first: Value, last: Value } where first <= last
+
+pub data Wording { old_label: Text, new_label: Text }
+
+// Values in a row that all have the same old label and the same new one.
+pub data Stretch { range: Range, wording: Wording }
+
+// Returns the last value of the range that's like its first, by bisection. The values that are
+// alike have to be all in a row.
+//
+// Most labels cover as many values as the one before did, so `likely_reach` says how far past the
+// first value to look before bisecting. It changes only how long the search takes.
+fn last_alike(range: Range, likely_reach: Value, is_alike: fn(Value) -> Bool) -> Value {
+  var low = range.first, high = range.last  // The answer is one of these, or between them.
+  if likely_reach < high - low {
+    guess = low + likely_reach
+    if not is_alike(guess) {
+      high = guess - 1
+    } else if is_alike(guess + 1) {
+      low = guess + 1
+    } else {
+      return guess
+    }
+  }
+
+  while low < high {
+    middle = high - (high - low) / 2
+    if is_alike(middle) { low = middle } else { high = middle - 1 }
+  }
+
+  low
+}
+
+// The values that one routine gives the same label.
+data Run { label: Text, last: Value, reach: Value }
+
+// The old module never comes back to a label that it has left, which is what lets this bisect.
+fn old_run(kind: Kind, rest: Range, likely_reach: Value) -> Run {
+  label = Legacy.label(kind, rest.first)
+  last = last_alike(rest, likely_reach, value => Legacy.label(kind, value) == label)
+  Run { label, last, reach: last - rest.first }
+}
+
+// Each amount has a label of its own, so this compares amounts and saves the calls to C.
+fn new_run(kind: Kind, style: Style, rest: Range, likely_reach: Value) -> Run {
+  amount = style.round(rest.first)
+  last = last_alike(rest, likely_reach, value => style.round(value) == amount)
+  Run { label: labels.text(kind, style, rest.first), last, reach: last - rest.first }
+}
+
+// Visits the range's stretches in order. Each is as long as it can be.
+pub fn for_each<E>(kind: Kind, style: Style, range: Range, visit: fn(Stretch) fails E) {
+  var rest = range
+  var by_old = old_run(kind, rest, 0), by_new = new_run(kind, style, rest, 0)
+  loop {
+    last = min(by_old.last, by_new.last)
+    wording = Wording { old_label: by_old.label, new_label: by_new.label }
+    visit(Stretch { range: Range { first: rest.first, last }, wording })
+    if last == range.last { return }
+
+    rest = Range { first: last + 1, last: range.last }
+    if by_old.last == last { by_old = old_run(kind, rest, by_old.reach) }
+    if by_new.last == last { by_new = new_run(kind, style, rest, by_new.reach) }
+  }
+}
