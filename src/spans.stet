@@ -1,0 +1,38 @@
+// Bisection takes it on trust that the old module behaves, and nothing can be proved about C. So a
+// span is put to the module again before it's reported, and `Span.checked` alone can make one.
+import ./labels
+import ./legacy { Kind, Legacy, Value }
+import ./rounding { Style }
+import ./stretches { Range, Stretch, Wording }
+
+// A stretch that has passed its check. It continues where the requested range cut it short.
+pub type Span {
+  pub readonly stretch: Stretch,
+  pub readonly continues_below: Bool,
+  pub readonly continues_above: Bool,
+}
+
+// The labels of `value` aren't what bisection found.
+pub data Mismatch { value: Value }
+
+// Fails unless both ends have the stretch's wording, and the values just outside don't. A value
+// outside the requested range may have it too. There's none below 0 or above the largest Int.
+pub fn Span.checked(kind: Kind, style: Style, requested: Range, stretch: Stretch) -> Span {
+  Range { first, last } = stretch.range
+  wording = stretch.wording
+  if not has_wording(kind, style, first, wording) { fail Mismatch { value: first } }
+  if not has_wording(kind, style, last, wording) { fail Mismatch { value: last } }
+
+  continues_below = first > 0 and has_wording(kind, style, first - 1, wording)
+  if continues_below and first > requested.first { fail Mismatch { value: first - 1 } }
+
+  continues_above = last < Int.max_value() and has_wording(kind, style, last + 1, wording)
+  if continues_above and last < requested.last { fail Mismatch { value: last + 1 } }
+
+  Span { stretch, continues_below, continues_above }
+}
+
+fn has_wording(kind: Kind, style: Style, value: Value, wording: Wording) -> Bool {
+  Legacy.label(kind, value) == wording.old_label
+    and labels.text(kind, style, value) == wording.new_label
+}
