@@ -1,19 +1,31 @@
-// friendly label KIND VALUE... [--ladder UNITS] [--parts N] [--round DIRECTION]
+// friendly diff KIND [--from VALUE] --to VALUE [STYLE]
+// friendly label KIND VALUE... [STYLE]
 // friendly old KIND VALUE...
+//
+// STYLE is [--ladder UNITS] [--parts N] [--round DIRECTION].
 import cli
 import io
 import system
 import ./labels
 import ./ladder { Ladder }
 import ./legacy { Kind, Legacy, Value }
+import ./report
 import ./rounding { Direction, PartLimit, Style }
+import ./spans
+import ./stretches { Range }
 
 // Labels sizes (in bytes) and durations (in seconds). KIND is size or duration.
 type Command =
+  | diff(kind: Kind, RangeOptions, StyleOptions)     // list the spans whose wording changes
   | label(kind: Kind, values: Values, StyleOptions)  // print the new label for each value
   | old(kind: Kind, values: Values)                  // print the old module's label for each value
 
 type Values = List<Value> where it.size > 0
+
+data RangeOptions {
+  first: Value = 0,  // the first value to compare
+  last: Value,       // the last value to compare
+} where first <= last, "--from is above --to"
 
 data StyleOptions {
   ladder: Text?,  // the units, smallest first, as in B,KB=1000,MB=1000KB (default: the old ones)
@@ -22,6 +34,7 @@ data StyleOptions {
 }
 
 Command is cli.Cli
+RangeOptions is cli.Cli { first as "--from VALUE", last as "--to VALUE" }
 
 StyleOptions is cli.Cli {
   ladder as "--ladder UNITS", parts as "--parts N", direction as "--round"
@@ -44,6 +57,8 @@ fn StyleOptions.style(self, kind: Kind) -> Style {
 
 fn run(command: Command) {
   match command {
+    :diff(kind, range, options) =>
+      report.print(kind, options.style(kind), Range { first: range.first, last: range.last })
     :label(kind, values, options) => {
       style = options.style(kind)
       for value in values { Console.print(labels.text(kind, style, value)) }
@@ -58,6 +73,13 @@ fn report_error(exit_code: u8, message: Str) -> u8 {
 
 fn main() -> u8 {
   command = cli.read<Command>("friendly") catch e { return cli.report(e) }
-  run(command) catch problem { return report_error(2, "--ladder: {problem.message()}") }
+  run(command) catch e {
+    return match e {
+      ladder.Problem(problem) => report_error(2, "--ladder: {problem.message()}")
+      spans.Mismatch(mismatch) =>
+        report_error(1, "a span failed its check at {mismatch.value}, so the report is incomplete")
+    }
+  }
+
   0
 }

@@ -47,3 +47,60 @@ test "a bad style is refused, with the reason" with scenarios {
     expect run_command("label size 1 --round sideways").exit_code == 2
   })
 }
+
+test "diff lists the spans that change, and the widest labels" with scenarios {
+  with_tool(() => {
+    expect run_command("diff size --to 2000000000") == printed([
+      "1048064..1048575: 1024 KB -> 1 MB",
+      "1073217536..1073741823: 1024 MB -> 1 GB",
+      "spans: 2",
+      "values that change: 524800 of 2000000001",
+      `widest old label: 7 characters, "1000 KB", first at 1023488`,
+      `widest new label: 7 characters, "1000 KB", first at 1023488`,
+    ])
+  })
+}
+
+test "the widest label may be one that doesn't change" with scenarios {
+  with_tool(() => {
+    expect run_command("diff duration --from 3600 --to 3630") == printed([
+      "spans: 0",
+      "values that change: 0 of 31",
+      `widest old label: 15 characters, "1 hour 1 minute", first at 3630`,
+      `widest new label: 15 characters, "1 hour 1 minute", first at 3630`,
+    ])
+  })
+}
+
+test "a span is cut at the ends of the range, and says that it goes on" with scenarios {
+  with_tool(() => {
+    expect run_command("diff duration --from 7180 --to 7180") == printed([
+      "7180..7180: 1 hour 60 minutes -> 2 hours (continues below and above the range)",
+      "spans: 1",
+      "values that change: 1 of 1",
+      `widest old label: 17 characters, "1 hour 60 minutes", first at 7180`,
+      `widest new label: 7 characters, "2 hours", first at 7180`,
+    ])
+
+    expect run_command("diff duration --from 7180 --to 7200").stdout.lines()[0]
+      == "7180..7199: 1 hour 60 minutes -> 2 hours (continues below the range)"
+    expect run_command("diff duration --from 7000 --to 7180").stdout.lines()[0]
+      == "7170..7180: 1 hour 60 minutes -> 2 hours (continues above the range)"
+  })
+}
+
+test "spans that touch are listed apart if either label differs" with scenarios {
+  with_tool(() => {
+    result = run_command("diff size --from 999 --to 1535 --ladder B,KB=1000")
+    expect result.stdout.lines()[23..26]
+      == ["1023..1023: 1023 B -> 1 KB", "1500..1535: 1 KB -> 2 KB", "spans: 25"]
+  })
+}
+
+test "a range that's backwards or has no end is refused" with scenarios {
+  with_tool(() => {
+    expect run_command("diff size --from 2 --to 1")
+      == CommandResult { exit_code: 2, stderr: "friendly: --from is above --to (see --help)\n" }
+    expect run_command("diff size").exit_code == 2
+  })
+}
