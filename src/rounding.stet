@@ -1,5 +1,7 @@
 // The new choice of units and rounding. The whole value is rounded first, to an amount that the
 // ladder can say, and only then is it split into units. So there's never anything left to carry.
+part rounding_proofs
+
 import ./ladder { Ladder }
 import ./legacy { Unit, Value }
 
@@ -18,10 +20,17 @@ const out_of_reach: Amount = 1 << 64
 
 // Returns the amount that the value's label stands for.
 pub fn Style.round(self, value: Value) -> Amount {
+  claim result == rounded(self, value)
+
   // `below` is the most that the units so far can say without passing the value, and the next thing
   // that they can say is `step` above it.
   var below: Amount = 0, step = out_of_reach, shown = 0
-  for unit in @ladder.units {
+  for at, unit in @ladder.units {
+    invariant 0 <= below <= value < below + step and step <= out_of_reach
+    invariant 0 <= shown <= @parts and (shown > 0) == (below > 0)
+    invariant rounded(self, value)
+      == below + rounded_rest(self, @ladder.units[at..], shown, value - below, step)
+
     if shown == @parts { break }
     whole = (value - below) / unit.size * unit.size
     below += whole
