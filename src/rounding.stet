@@ -21,6 +21,9 @@ const out_of_reach: Amount = 1 << 64
 // Returns the amount that the value's label stands for.
 pub fn Style.round(self, value: Value) -> Amount {
   claim result == rounded(self, value)
+  claim result >= 0 and can_say(self, @ladder.units, 0, result) by {
+    rest_can_be_said(self, @ladder.units, 0, value, out_of_reach)
+  }
 
   // `below` is the most that the units so far can say without passing the value, and the next thing
   // that they can say is `step` above it.

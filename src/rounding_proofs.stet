@@ -9,6 +9,35 @@ pub proof fn larger_is_never_less(style: Style, smaller: Value, larger: Value) {
   rest_keeps_order(style, style.ladder.units, 0, smaller, larger, out_of_reach)
 }
 
+// **The amount is the closest that the ladder can say,** in the chosen direction. Between two that
+// are equally near, it's the larger.
+pub proof fn nothing_is_closer(style: Style, value: Value, other: Int) {
+  require other >= 0 and can_say(style, style.ladder.units, 0, other)
+  claim is_as_good(style.direction, value, style.round(value), other)
+
+  rest_is_closest(style, style.ladder.units, 0, value, out_of_reach, other)
+}
+
+// Whether the units make up the amount exactly, each taking all that it can, before the style's
+// parts run out. `shown` parts are already used.
+pub spec fn can_say(style: Style, units: [Unit], shown: Int, amount: Int) -> Bool {
+  if amount == 0 { return true }
+  if units.size == 0 or shown == style.parts { return false }
+  is_counted = shown > 0 or amount >= units[0].size
+  can_say(style, units[1..], if is_counted { shown + 1 } else { 0 }, amount % units[0].size)
+}
+
+spec fn is_as_good(direction: Direction, value: Int, chosen: Int, other: Int) -> Bool {
+  match direction {
+    :down => chosen <= value and not chosen < other <= value
+    :up => chosen >= value and not value <= other < chosen
+    :nearest => distance(value, chosen) < distance(value, other)
+      or (distance(value, chosen) == distance(value, other) and chosen >= other)
+  }
+}
+
+spec fn distance(a: Int, b: Int) -> Int { max(a - b, b - a) }
+
 // `Style.round`'s loop as a recursion, so that the lemmas can follow it unit by unit.
 pub spec fn rounded(style: Style, value: Int) -> Int {
   rounded_rest(style, style.ladder.units, 0, value, out_of_reach)
@@ -59,6 +88,58 @@ proof fn rest_keeps_order(style: Style, units: [Unit], shown: Int, a: Int, b: In
       )
     } else {
       prove whole + size <= b / size * size
+    }
+  }
+}
+
+// The step's end belongs to a larger unit, and so does anything outside the step.
+proof fn rest_is_closest(
+  style: Style,
+  units: [Unit],
+  shown: Int,
+  rest: Int,
+  step: Int,
+  other: Int,
+) {
+  require 0 <= rest < step
+  require other <= 0 or other >= step or can_say(style, units, shown, other)
+  claim is_as_good(style.direction, rest, rounded_rest(style, units, shown, rest, step), other)
+
+  if units.size > 0 and shown != style.parts {
+    size = units[0].size
+    whole = rest / size * size
+    if whole < other < whole + size { division_is_unique(other, size, rest / size, other - whole) }
+    rest_is_closest(
+      style,
+      units[1..],
+      shown_after(shown, whole),
+      rest - whole,
+      min(step - whole, size),
+      other - whole,
+    )
+  }
+}
+
+proof fn rest_can_be_said(style: Style, units: [Unit], shown: Int, rest: Int, step: Int) {
+  require 0 <= rest < step
+
+  spec amount = rounded_rest(style, units, shown, rest, step)
+  claim amount == step or can_say(style, units, shown, amount)
+
+  if units.size > 0 and shown != style.parts {
+    size = units[0].size
+    whole = rest / size * size
+    rest_can_be_said(
+      style,
+      units[1..],
+      shown_after(shown, whole),
+      rest - whole,
+      min(step - whole, size),
+    )
+    if amount == whole + size {
+      division_is_unique(amount, size, rest / size + 1, 0)
+    } else {
+      division_is_unique(amount, size, rest / size, amount - whole)
     }
   }
 }
