@@ -33,6 +33,12 @@ fn print_span(span: Span) {
 
 // Stops at the first span that fails its check, so the summary is only printed for a whole report.
 pub fn print(kind: Kind, style: Style, range: Range) {
+  // **Every span that's printed has passed its check,** and its wording does change.
+  claim before print_span(span) {
+    last Span.checked(kind, style, range, _) returned span
+      and span.stretch.wording.old_label != span.stretch.wording.new_label
+  }
+
   var span_count = 0, changed_count: u64 = 0
   var widest_old = Widest {}, widest_new = Widest {}
   stretches.for_each(kind, style, range, stretch => {

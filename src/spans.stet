@@ -18,6 +18,38 @@ pub data Mismatch { value: Value }
 // Fails unless both ends have the stretch's wording, and the values just outside don't. A value
 // outside the requested range may have it too. There's none below 0 or above the largest Int.
 pub fn Span.checked(kind: Kind, style: Style, requested: Range, stretch: Stretch) -> Span {
+  claim if succeeds { result.stretch == stretch }
+
+  // **The old module was asked at both ends,** and gave the span's label.
+  claim if succeeds {
+    has_wording(kind, style, stretch.range.first, stretch.wording) returned true
+      and has_wording(kind, style, stretch.range.last, stretch.wording) returned true
+  }
+
+  // **It was asked just outside them,** and the span only continues beyond the requested range.
+  claim if succeeds and stretch.range.first > 0 {
+    has_wording(
+      kind,
+      style,
+      stretch.range.first - 1,
+      stretch.wording,
+    ) returned result.continues_below
+  }
+
+  claim if succeeds and stretch.range.last < Int.max_value() {
+    has_wording(
+      kind,
+      style,
+      stretch.range.last + 1,
+      stretch.wording,
+    ) returned result.continues_above
+  }
+
+  claim if succeeds and result.continues_below { 0 < stretch.range.first <= requested.first }
+  claim if succeeds and result.continues_above {
+    requested.last <= stretch.range.last < Int.max_value()
+  }
+
   Range { first, last } = stretch.range
   wording = stretch.wording
   if not has_wording(kind, style, first, wording) { fail Mismatch { value: first } }
@@ -33,6 +65,11 @@ pub fn Span.checked(kind: Kind, style: Style, requested: Range, stretch: Stretch
 }
 
 fn has_wording(kind: Kind, style: Style, value: Value, wording: Wording) -> Bool {
+  claim Legacy.label(kind, value) called
+  claim result
+    == (Legacy.label(kind, value) returned wording.old_label
+      and labels.text(kind, style, value) returned wording.new_label)
+
   Legacy.label(kind, value) == wording.old_label
     and labels.text(kind, style, value) == wording.new_label
 }
