@@ -1,6 +1,7 @@
 import system { FakeStdout }
 import ./legacy { Legacy }
-import ./samples { style }
+import ./labels
+import ./samples { SmallStyle, style }
 
 with Stdout, Console = FakeStdout.new()
 
@@ -15,3 +16,44 @@ test "a span that fails its check isn't printed, and nor is the summary" {
 }
 
 expect value_count(Range { first: 0, last: Int.max_value() }) == 1 << 63
+
+// Reads the spans back out of what was printed, as the change that each value is given.
+fn listed_changes(lines: [Str]) -> List<(Int, Text)> {
+  var changes = List<(Int, Text)>()
+  for line in lines {
+    (ends, some(rest)) = line.cut_text(": ") else panic("a span has a colon")
+    (first, some(last)) = ends.cut_text("..") else panic("a span has two ends")
+    for value in (first.to_int() else panic("a number"))..=(last.to_int() else panic("a number")) {
+      changes.push((value, rest.cut_text(" (").0))
+    }
+  }
+
+  changes
+}
+
+fn widest_line(first: Int, all: [Text]) -> Text {
+  width = all.map(label => label.size).max() else panic("a range has a value")
+  at = all.find_where(label => label.size == width) else panic("one is the widest")
+  "{width} characters, \"{all[at]}\", first at {first + at}"
+}
+
+test "the report agrees with labeling every value" (sample: SmallStyle, first: u16, more: u8) {
+  small = sample.style()
+  count = Int(more) + 1
+  olds = List.filled_by(count, at => Legacy.label(:duration, first + at))
+  news = List.filled_by(count, at => labels.text(:duration, small, first + at))
+  var changes = List<(Int, Text)>()
+  for at in 0..count {
+    if olds[at] != news[at] { changes.push((first + at, "{olds[at]} -> {news[at]}")) }
+  }
+
+  print(:duration, small, Range { first, last: Int(first) + more })
+  output = Stdout.out.utf8() else panic("the report is text")
+  lines = output.lines()
+  span_count = lines.size - 4
+  expect listed_changes(lines[..span_count]) == changes
+  expect lines[span_count] == "spans: {span_count}"
+  expect lines[span_count + 1] == "values that change: {changes.size} of {count}"
+  expect lines[span_count + 2] == "widest old label: {widest_line(first, olds)}"
+  expect lines[span_count + 3] == "widest new label: {widest_line(first, news)}"
+}

@@ -1,0 +1,24 @@
+#!/bin/sh
+# Compares every size there is, a thousand years of durations, and the very longest durations.
+set -eu
+largest=9223372036854775807
+
+"$PROGRAM" diff size --to $largest > report
+diff - report <<END
+1048064..1048575: 1024 KB -> 1 MB
+1073217536..1073741823: 1024 MB -> 1 GB
+1098974756864..1099511627775: 1024 GB -> 1 TB
+1125350151028736..1125899906842623: 1024 TB -> 1 PB
+1152358554653425664..1152921504606846975: 1024 PB -> 1 EB
+spans: 5
+values that change: 563500246630912 of 9223372036854775808
+widest old label: 7 characters, "1000 KB", first at 1023488
+widest new label: 7 characters, "1000 KB", first at 1023488
+END
+
+# There's a span at the end of 23 hours, 6 days and 51 weeks, and of each of the 1000 years.
+"$PROGRAM" diff duration --to 31536000000 > report
+grep -qx 'spans: 1080' report
+
+"$PROGRAM" diff duration --from 9223372036000000000 --to $largest > report
+grep -q ': 292471208676 years 52 weeks -> 292471208677 years$' report
