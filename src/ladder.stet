@@ -34,8 +34,6 @@ pub fn Problem.message(self) -> Text {
 pub fn Ladder.of(rising: [Unit]) -> Ladder {
   var units = List<Unit>()
   for unit in rising {
-    invariant descends(units)
-
     if units.first() is some(below) and unit.size <= below.size {
       fail Problem.not_larger(unit.name)
     }

@@ -87,6 +87,7 @@ proof fn rest_keeps_order(style: Style, units: [Unit], shown: Int, a: Int, b: In
         min(step - whole, size),
       )
     } else {
+      // At most, a rounds up to its next whole unit, which b has already reached.
       prove whole + size <= b / size * size
     }
   }
@@ -108,7 +109,6 @@ proof fn rest_is_closest(
   if units.size > 0 and shown != style.parts {
     size = units[0].size
     whole = rest / size * size
-    if whole < other < whole + size { division_is_unique(other, size, rest / size, other - whole) }
     rest_is_closest(
       style,
       units[1..],
@@ -136,10 +136,5 @@ proof fn rest_can_be_said(style: Style, units: [Unit], shown: Int, rest: Int, st
       rest - whole,
       min(step - whole, size),
     )
-    if amount == whole + size {
-      division_is_unique(amount, size, rest / size + 1, 0)
-    } else {
-      division_is_unique(amount, size, rest / size, amount - whole)
-    }
   }
 }
