@@ -18,3 +18,18 @@
 5. Every span that I'm shown was checked against the old module, at both ends and just outside them.
 6. Every value in my range whose wording changes is in a span, and no other value is.
 7. No label in my range is wider than the widest that's reported.
+
+## Other rules
+- The old module's units are powers of 1024 bytes, and its year is 365 days. Its faults stay as they
+  are, since it stands for what the dashboard shows today.
+- A unit needn't be a whole number of the one below it. Half a day short of 2 years is `2 years`, where
+  the old module says `1 year 52 weeks`.
+- A ladder keeps the old module's order of words, each at most once, and its sizes have to rise.
+- Resizing a unit doesn't resize those above it: in `B,KB=1000,MB`, an MB is still 1048576 bytes.
+- A unit with a count of 0 isn't shown, but still counts toward `--parts`. So with two parts, a day
+  and five minutes is `1 day`.
+- An amount of 0 is said in the ladder's smallest unit, as in `0 minutes`.
+- `--from` is 0 unless it's given. `--to` is required, since all the durations have too many labels
+  to list.
+- A label's width is its count of characters. Of several equally wide, the first is reported.
+- Spans are printed as they're found. A report that lacks its last four lines is incomplete.
