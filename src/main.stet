@@ -11,7 +11,7 @@ import ./ladder { Ladder }
 import ./legacy { Kind, Legacy, Value }
 import ./report
 import ./rounding { Direction, PartLimit, Style }
-import ./spans
+import ./spans { Span }
 import ./stretches { Range }
 
 // Labels sizes (in bytes) and durations (in seconds). KIND is size or duration.
@@ -72,6 +72,10 @@ fn report_error(exit_code: u8, message: Str) -> u8 {
 }
 
 fn main() -> u8 {
+  // **A report that stops at a failed check exits with 1,** and a whole one with 0.
+  claim if Span.checked failed _ { result == 1 }
+  claim if report.print returned _ { result == 0 }
+
   command = cli.read<Command>("friendly") catch e { return cli.report(e) }
   run(command) catch e {
     return match e {

@@ -104,3 +104,14 @@ test "a range that's backwards or has no end is refused" with scenarios {
     expect run_command("diff size").exit_code == 2
   })
 }
+
+test "a span that fails its check ends the report, with exit code 1" with scenarios {
+  with_tool(() => {
+    // The search is told this once, and the check then hears "5 B" from the real module.
+    Legacy.label.answer_next("five bytes")
+    expect run_command("diff size --from 5 --to 9") == CommandResult {
+      exit_code: 1,
+      stderr: "friendly: a span failed its check at 5, so the report is incomplete\n",
+    }
+  })
+}
