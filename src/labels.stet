@@ -18,14 +18,27 @@ pub proof fn larger_never_reads_smaller(style: Style, smaller: Value, larger: Va
   rounding.larger_is_never_less(style, smaller, larger)
 }
 
+// **Values of one amount have one label,** and no other value has it.
+pub proof fn one_label_for_each_amount(style: Style, a: Value, b: Value) {
+  claim (parts(style, a) == parts(style, b)) == (style.round(a) == style.round(b))
+}
+
 // As in the old labels, a unit with a count of 0 is left out, unless there's nothing else to show.
 fn parts(style: Style, value: Value) -> List<Part> {
+  claim never panics except ["deep recursion"]  // `split` goes one level deeper for each unit.
+  claim terminates
   claim stands_for(result) == style.round(value)
   claim 1 <= result.size <= style.parts
   claim every part in result { style.ladder.units.has(part.unit) }
 
   // **Rounding up to a whole larger unit moves to that unit.**
   claim is_carried(result, style.ladder.units)
+
+  // **There's no `2 hours 0 minutes` or `1 hour 1 hour`.** Only an amount of 0 has a count of 0.
+  claim if style.round(value) > 0 { is_tidy(result) }
+  claim if style.round(value) == 0 {
+    result.size == 1 and style.ladder.units.last() == result[0].unit
+  }
 
   units = style.ladder.units
   amount = style.round(value)
@@ -36,9 +49,11 @@ fn parts(style: Style, value: Value) -> List<Part> {
 // Gives each unit in turn, largest first, as much of the amount as it can hold.
 fn split(amount: Amount, units: [Unit]) -> List<Part> {
   proved require amount >= 0 and descends(units)
+  proved require units.is_empty() or amount / units[0].size <= Int.max_value()
   claim 0 <= stands_for(result) <= amount
   claim every part in result { units.has(part.unit) }
   claim is_carried(result, units)
+  claim is_tidy(result)
   claim every i in 0..result.size { stands_for(result[i..]) <= amount }
   claim if amount == 0 { result.is_empty() }
   claim every style: Style {
@@ -63,5 +78,12 @@ spec fn is_carried(label: [Part], units: [Unit]) -> Bool {
     every larger in units {
       if larger.size > label[i].unit.size { stands_for(label[i..]) < larger.size }
     }
+  }
+}
+
+// Each part counts something, and its unit is smaller than those before it.
+spec fn is_tidy(label: [Part]) -> Bool {
+  every i in 0..label.size {
+    label[i].count >= 1 and every j in i + 1..label.size { label[i].unit.size > label[j].unit.size }
   }
 }

@@ -50,6 +50,8 @@ test "the words say the rounded amount, in few enough parts, fully carried" (sam
     said = read_back(small, text(:duration, small, value))
     expect said.sum(part => part.0) == small.round(value)
     expect said.size <= small.parts
+    expect said.size == 1 or said.all(part => part.0 > 0)
+    expect every at in 1..said.size { said[at - 1].1 > said[at].1 }
     for at, (_, size) in said {
       from_here = said[at..].sum(part => part.0)
       expect small.ladder.units.all(unit => unit.size <= size or from_here < unit.size)

@@ -25,6 +25,9 @@ pub fn Style.round(self, value: Value) -> Amount {
     rest_can_be_said(self, @ladder.units, 0, value, out_of_reach)
   }
 
+  // The count of the largest unit fits in an Int, even where the amount doesn't.
+  claim result / @ladder.units[0].size <= Int.max_value() by { top_count_fits(self, value) }
+
   // `below` is the most that the units so far can say without passing the value, and the next thing
   // that they can say is `step` above it.
   var below: Amount = 0, step = out_of_reach, shown = 0
