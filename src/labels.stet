@@ -1,4 +1,5 @@
 // The new labels: the new rounding, in the old module's words.
+import ./answers { Answers }
 import ./ladder { descends }
 import ./legacy { Kind, Legacy, Part, Unit, Value }
 import ./rounding { Amount, Style, can_say }
@@ -6,8 +7,17 @@ import ./rounding { Amount, Style, can_say }
 pub fn text(kind: Kind, style: Style, value: Value) -> Text {
   // **The words are the old module's,** for just these parts.
   claim Legacy.words(kind, parts(style, value)) returned result
+  claim every answers: Answers {
+    if answers.were_given(kind) { result == new_label(answers, style, value) }
+  }
 
   Legacy.words(kind, parts(style, value))
+}
+
+// What `text` would return, whether or not it's called.
+pub spec fn new_label(answers: Answers, style: Style, value: Value) -> Text {
+  opaque
+  answers.words_for(parts(style, value))
 }
 
 // **A larger value never gets a label that stands for a smaller amount.**
@@ -21,6 +31,18 @@ pub proof fn larger_never_reads_smaller(style: Style, smaller: Value, larger: Va
 // **Values of one amount have one label,** and no other value has it.
 pub proof fn one_label_for_each_amount(style: Style, a: Value, b: Value) {
   claim (parts(style, a) == parts(style, b)) == (style.round(a) == style.round(b))
+}
+
+// So where two values have one amount, all that lie between them have one label.
+pub proof fn one_label_between(answers: Answers, style: Style, first: Value, last: Value) {
+  require style.round(first) == style.round(last)
+  claim every value in first..=last {
+    new_label(answers, style, value) == new_label(answers, style, first)
+  } by {
+    rounding.larger_is_never_less(style, first, value)
+    rounding.larger_is_never_less(style, value, last)
+    one_label_for_each_amount(style, first, value)
+  }
 }
 
 // As in the old labels, a unit with a count of 0 is left out, unless there's nothing else to show.

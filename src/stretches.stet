@@ -1,4 +1,5 @@
 // Cuts a range of values at every boundary between labels, old or new, without visiting each value.
+import ./answers { Answers }
 import ./labels
 import ./legacy { Kind, Legacy, Value }
 import ./rounding { Style }
@@ -42,6 +43,24 @@ data Run { label: Text, last: Value, reach: Value }
 
 // The old module never comes back to a label that it has left, which is what lets this bisect.
 fn old_run(kind: Kind, rest: Range, likely_reach: Value) -> Run {
+  claim rest.first <= result.last <= rest.last
+
+  // **Bisection ends on a boundary:** that value has the label, and the next one doesn't.
+  claim every answers: Answers {
+    if answers.were_given(kind) {
+      answers.old_label(rest.first) == result.label
+        and answers.old_label(result.last) == result.label
+        and (result.last == rest.last or answers.old_label(result.last + 1) != result.label)
+    }
+  }
+
+  // So all the values up to there have the label.
+  claim every answers: Answers {
+    if answers.were_given(kind) and answers.never_come_back() {
+      every value in rest.first..=result.last { answers.old_label(value) == result.label }
+    }
+  }
+
   label = Legacy.label(kind, rest.first)
   last = last_alike(rest, likely_reach, value => Legacy.label(kind, value) == label)
   Run { label, last, reach: last - rest.first }
@@ -49,6 +68,23 @@ fn old_run(kind: Kind, rest: Range, likely_reach: Value) -> Run {
 
 // Each amount has a label of its own, so this compares amounts and saves the calls to C.
 fn new_run(kind: Kind, style: Style, rest: Range, likely_reach: Value) -> Run {
+  claim rest.first <= result.last <= rest.last
+
+  // **Bisection ends on a boundary:** that value has the amount, and the next one doesn't.
+  claim style.round(result.last) == style.round(rest.first)
+  claim result.last == rest.last or style.round(result.last + 1) != style.round(rest.first)
+
+  // So all the values up to there have the label.
+  claim every answers: Answers {
+    if answers.were_given(kind) {
+      every value in rest.first..=result.last {
+        labels.new_label(answers, style, value) == result.label
+      }
+    }
+  } by {
+    labels.one_label_between(answers, style, rest.first, result.last)
+  }
+
   amount = style.round(rest.first)
   last = last_alike(rest, likely_reach, value => style.round(value) == amount)
   Run { label: labels.text(kind, style, rest.first), last, reach: last - rest.first }
