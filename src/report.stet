@@ -1,4 +1,5 @@
 // Prints the spans whose wording changes as they're found, and then sums up the range.
+import ./answers { Answers }
 import ./legacy { Kind, Value }
 import ./rounding { Style }
 import ./spans { Span }
@@ -37,6 +38,13 @@ pub fn print(kind: Kind, style: Style, range: Range) {
   claim before print_span(span) {
     last Span.checked(kind, style, range, _) returned span
       and span.stretch.wording.old_label != span.stretch.wording.new_label
+  }
+
+  // **Every value in a stretch has its wording.**
+  claim every answers: Answers {
+    if answers.were_given(kind) and answers.never_come_back() {
+      every stretches.hand_over(stretch) returned _ { stretch.is_true(answers, style) }
+    }
   }
 
   var span_count = 0, changed_count: u64 = 0
