@@ -1,9 +1,10 @@
 // Prints the spans whose wording changes as they're found, and then sums up the range.
 import ./answers { Answers }
+import ./labels { new_label }
 import ./legacy { Kind, Value }
 import ./rounding { Style }
 import ./spans { Span }
-import ./stretches { Range, Stretch }
+import ./stretches { Range, Search, Stretch }
 
 // A range can have one more value than the largest Int.
 fn value_count(range: Range) -> u64 { u64(range.last - range.first) + 1 }
@@ -40,16 +41,44 @@ pub fn print(kind: Kind, style: Style, range: Range) {
       and span.stretch.wording.old_label != span.stretch.wording.new_label
   }
 
-  // **Every value in a stretch has its wording.**
+  // **Every value whose wording changes is in a span, and no other value is.**
   claim every answers: Answers {
-    if answers.were_given(kind) and answers.never_come_back() {
-      every stretches.hand_over(stretch) returned _ { stretch.is_true(answers, style) }
+    if succeeds and answers.can_be_trusted(kind) {
+      lists_changes(answers, style, range.first, range.last)
     }
+  }
+
+  // All of a span's values have its two labels, even if the report stops later.
+  claim every answers: Answers {
+    if answers.can_be_trusted(kind) { spans_are_true(answers, style) }
+  }
+
+  // The spans stay inside the range, and come in order with no overlap.
+  claim before print_span(span) {
+    range.has(span.stretch.range.first)
+      and range.has(span.stretch.range.last)
+      and spans_end_by(span.stretch.range.first - 1)
   }
 
   var span_count = 0, changed_count: u64 = 0
   var widest_old = Widest {}, widest_new = Widest {}
-  stretches.for_each(kind, style, range, stretch => {
+  var search = Search.new(kind, style, range)
+  loop {
+    invariant search.kind == kind and search.style == style and search.range == range
+    invariant spans_end_by(search.reached)
+    invariant every answers: Answers {
+      if answers.can_be_trusted(kind) { search.is_true(answers) }
+    }
+
+    invariant every answers: Answers {
+      if answers.can_be_trusted(kind) { spans_are_true(answers, style) }
+    }
+
+    invariant every answers: Answers {
+      if answers.can_be_trusted(kind) { lists_changes(answers, style, range.first, search.reached) }
+    }
+
+    stretch = search.next() else break
     widest_old.consider(stretch.wording.old_label, stretch.range.first)
     widest_new.consider(stretch.wording.new_label, stretch.range.first)
     if stretch.wording.old_label != stretch.wording.new_label {
@@ -57,10 +86,26 @@ pub fn print(kind: Kind, style: Style, range: Range) {
       span_count += 1
       changed_count += value_count(stretch.range)
     }
-  })
+  }
 
   Console.print("spans: {span_count}")
   Console.print("values that change: {changed_count} of {value_count(range)}")
   Console.print("widest old label: {widest_old.text()}")
   Console.print("widest new label: {widest_new.text()}")
+}
+
+// Whether the values from `first` to `last` that are in a printed span are just those that change.
+spec fn lists_changes(answers: Answers, style: Style, first: Value, last: Int) -> Bool {
+  every value in first..=last {
+    (answers.old_label(value) != new_label(answers, style, value))
+      == any print_span(span) returned _ { span.stretch.range.has(value) }
+  }
+}
+
+spec fn spans_are_true(answers: Answers, style: Style) -> Bool {
+  every print_span(span) returned _ { span.stretch.is_true(answers, style) }
+}
+
+spec fn spans_end_by(last: Int) -> Bool {
+  every print_span(span) returned _ { span.stretch.range.last <= last }
 }

@@ -14,6 +14,7 @@ pub data Wording { old_label: Text, new_label: Text }
 // Values in a row that all have the same old label and the same new one.
 pub data Stretch { range: Range, wording: Wording }
 
+// Whether each of its values has both labels.
 pub spec fn Stretch.is_true(self, answers: Answers, style: Style) -> Bool {
   every value in @range.first..=@range.last {
     answers.old_label(value) == @wording.old_label
@@ -48,7 +49,7 @@ fn last_alike(range: Range, likely_reach: Value, is_alike: fn(Value) -> Bool) ->
 }
 
 // The values that one routine gives the same label.
-data Run { label: Text, last: Value, reach: Value }
+data Run { label: Text, last: Int, reach: Value }
 
 // The old module never comes back to a label that it has left, which is what lets this bisect.
 fn old_run(kind: Kind, rest: Range, likely_reach: Value) -> Run {
@@ -65,7 +66,7 @@ fn old_run(kind: Kind, rest: Range, likely_reach: Value) -> Run {
 
   // So all the values up to there have the label.
   claim every answers: Answers {
-    if answers.were_given(kind) and answers.never_come_back() {
+    if answers.can_be_trusted(kind) {
       every value in rest.first..=result.last { answers.old_label(value) == result.label }
     }
   }
@@ -99,67 +100,55 @@ fn new_run(kind: Kind, style: Style, rest: Range, likely_reach: Value) -> Run {
   Run { label: labels.text(kind, style, rest.first), last, reach: last - rest.first }
 }
 
-// Visits the range's stretches in order. Each is as long as it can be.
-pub fn for_each<E>(kind: Kind, style: Style, range: Range, visit: fn(Stretch) fails E) {
-  // **The stretches cover the range with no hole or overlap.** Each starts just after the last one.
-  claim before hand_over(stretch) {
-    stretch.range.last <= range.last and comes_next(range, stretch.range.first)
-  }
+// Finds a range's stretches in order. It has given out all the values up to `reached`, and each
+// routine's latest run ends there or later.
+pub type Search {
+  pub readonly kind: Kind,
+  pub readonly style: Style,
+  pub readonly range: Range,
+  pub readonly reached: Int,
+  by_old: Run,
+  by_new: Run,
+}
+  claim @range.first - 1 <= @reached <= min(@by_old.last, @by_new.last)
+  claim max(@by_old.last, @by_new.last) <= @range.last
 
-  claim if succeeds {
-    every value in range.first..=range.last {
-      any hand_over(stretch) returned _ { stretch.range.has(value) }
-    }
-  }
+pub fn Search.new(kind: Kind, style: Style, range: Range) -> Search {
+  claim every answers: Answers { result.is_true(answers) }
 
-  var rest = range
-  var by_old = old_run(kind, rest, 0), by_new = new_run(kind, style, rest, 0)
-  loop {
-    invariant range.first <= rest.first and rest.last == range.last
-    invariant rest.has(by_old.last) and rest.has(by_new.last)
-    invariant comes_next(range, rest.first)
-    invariant every value in range.first..rest.first {
-      any hand_over(stretch) returned _ { stretch.range.has(value) }
-    }
-
-    invariant every answers: Answers {
-      if answers.were_given(kind) and answers.never_come_back() {
-        every value in rest.first..=by_old.last { answers.old_label(value) == by_old.label }
-      }
-    }
-
-    invariant every answers: Answers {
-      if answers.were_given(kind) {
-        every value in rest.first..=by_new.last {
-          labels.new_label(answers, style, value) == by_new.label
-        }
-      }
-    }
-
-    invariant every answers: Answers {
-      if answers.were_given(kind) and answers.never_come_back() {
-        every hand_over(stretch) returned _ { stretch.is_true(answers, style) }
-      }
-    }
-
-    last = min(by_old.last, by_new.last)
-    wording = Wording { old_label: by_old.label, new_label: by_new.label }
-    hand_over(Stretch { range: Range { first: rest.first, last }, wording }, visit)
-    if last == range.last { return }
-
-    rest = Range { first: last + 1, last: range.last }
-    if by_old.last == last { by_old = old_run(kind, rest, by_old.reach) }
-    if by_new.last == last { by_new = new_run(kind, style, rest, by_new.reach) }
-  }
+  nothing = Run { label: "", last: range.first - 1, reach: 0 }
+  Search { kind, style, range, reached: nothing.last, by_old: nothing, by_new: nothing }
 }
 
-// A claim can't name the calls of a closure, so it names this function's.
-fn hand_over<E>(stretch: Stretch, visit: fn(Stretch) fails E) { visit(stretch) }
-
-spec fn comes_next(range: Range, first: Int) -> Bool {
-  if hand_over never called {
-    first == range.first
-  } else {
-    last hand_over(previous) returned _ and first == previous.range.last + 1
+// Each stretch is as long as it can be.
+pub fn Search.next(edit self) -> Stretch? {
+  // **The stretches cover the range with no hole or overlap.**
+  claim match result {
+    some(stretch) => stretch.range.first == old @reached + 1 and stretch.range.last == @reached
+    none => @reached == old @reached and @reached == @range.last
   }
+
+  // **Every value in a stretch has its wording.**
+  claim every answers: Answers {
+    if answers.can_be_trusted(@kind) and (old self).is_true(answers) {
+      @is_true(answers) and if result is some(stretch) { stretch.is_true(answers, @style) }
+    }
+  }
+
+  if @reached == @range.last { return none }
+  rest = Range { first: @reached + 1, last: @range.last }
+  if @by_old.last == @reached { @by_old = old_run(@kind, rest, @by_old.reach) }
+  if @by_new.last == @reached { @by_new = new_run(@kind, @style, rest, @by_new.reach) }
+
+  @reached = min(@by_old.last, @by_new.last)
+  wording = Wording { old_label: @by_old.label, new_label: @by_new.label }
+  Stretch { range: Range { first: rest.first, last: @reached }, wording }
+}
+
+// Whether the values that are left in each run have that run's label.
+pub spec fn Search.is_true(self, answers: Answers) -> Bool {
+  every value in @reached + 1..=@by_old.last { answers.old_label(value) == @by_old.label }
+    and every value in @reached + 1..=@by_new.last {
+      labels.new_label(answers, @style, value) == @by_new.label
+    }
 }

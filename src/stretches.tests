@@ -20,8 +20,8 @@ test "bisection of the widest range takes a probe for each bit" (boundary: Value
 }
 
 fn found(kind: Kind, chosen: Style, range: Range) -> List<Stretch> {
-  var all = List<Stretch>()
-  for_each(kind, chosen, range, stretch => all.push(stretch))
+  var all = List<Stretch>(), search = Search.new(kind, chosen, range)
+  while search.next() is some(stretch) { all.push(stretch) }
   all
 }
 
