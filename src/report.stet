@@ -5,19 +5,7 @@ import ./legacy { Kind, Value }
 import ./rounding { Style }
 import ./spans { Span }
 import ./stretches { Range, Search, Stretch }
-
-// A range can have one more value than the largest Int.
-fn value_count(range: Range) -> u64 { u64(range.last - range.first) + 1 }
-
-// The widest label so far, and the first value that has it.
-data Widest { label: Text = "", width: Size = 0, value: Value = 0 }
-
-fn Widest.consider(edit self, label: Str, value: Value) {
-  width = label.char_count()
-  if width > @width { self = Widest { label, width, value } }
-}
-
-fn Widest.text(self) -> Text { "{@width} characters, \"{@label}\", first at {@value}" }
+import ./summary { Summary, Widest }
 
 table continuation(is_below: Bool, is_above: Bool) -> Str {
   false | false => ""
@@ -31,6 +19,17 @@ fn print_span(span: Span) {
   change = "{wording.old_label} -> {wording.new_label}"
   note = continuation(span.continues_below, span.continues_above)
   Console.print("{range.first}..{range.last}: {change}{note}")
+}
+
+fn describe(widest: Widest) -> Text {
+  "{widest.width} characters, \"{widest.label}\", first at {widest.value}"
+}
+
+fn print_summary(summary: Summary, range: Range) {
+  Console.print("spans: {summary.span_count}")
+  Console.print("values that change: {summary.changed_count} of {range.value_count()}")
+  Console.print("widest old label: {describe(summary.widest_old)}")
+  Console.print("widest new label: {describe(summary.widest_new)}")
 }
 
 // Stops at the first span that fails its check, so the summary is only printed for a whole report.
@@ -60,8 +59,14 @@ pub fn print(kind: Kind, style: Style, range: Range) {
       and spans_end_by(span.stretch.range.first - 1)
   }
 
-  var span_count = 0, changed_count: u64 = 0
-  var widest_old = Widest {}, widest_new = Widest {}
+  // **No label in the range is wider than the widest that's reported,** which is one of them.
+  claim before print_summary(summary, _) {
+    every answers: Answers {
+      if answers.can_be_trusted(kind) { summary.sums_up(answers, style, range.first, range.last) }
+    }
+  }
+
+  var summary = Summary {}
   var search = Search.new(kind, style, range)
   loop {
     invariant search.kind == kind and search.style == style and search.range == range
@@ -78,20 +83,20 @@ pub fn print(kind: Kind, style: Style, range: Range) {
       if answers.can_be_trusted(kind) { lists_changes(answers, style, range.first, search.reached) }
     }
 
+    invariant every answers: Answers {
+      if answers.can_be_trusted(kind) {
+        summary.sums_up(answers, style, range.first, search.reached)
+      }
+    }
+
     stretch = search.next() else break
-    widest_old.consider(stretch.wording.old_label, stretch.range.first)
-    widest_new.consider(stretch.wording.new_label, stretch.range.first)
+    summary.add(stretch)
     if stretch.wording.old_label != stretch.wording.new_label {
       print_span(Span.checked(kind, style, range, stretch))
-      span_count += 1
-      changed_count += value_count(stretch.range)
     }
   }
 
-  Console.print("spans: {span_count}")
-  Console.print("values that change: {changed_count} of {value_count(range)}")
-  Console.print("widest old label: {widest_old.text()}")
-  Console.print("widest new label: {widest_new.text()}")
+  print_summary(summary, range)
 }
 
 // Whether the values from `first` to `last` that are in a printed span are just those that change.

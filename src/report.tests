@@ -15,7 +15,7 @@ test "a span that fails its check isn't printed, and nor is the summary" {
   expect Stdout.out == ""
 }
 
-expect value_count(Range { first: 0, last: Int.max_value() }) == 1 << 63
+expect Range { first: 0, last: Int.max_value() }.value_count() == 1 << 63
 
 // Reads the spans back out of what was printed, as the change that each value is given.
 fn listed_changes(lines: [Str]) -> List<(Int, Text)> {

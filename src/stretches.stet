@@ -9,6 +9,9 @@ pub data Range { first: Value, last: Value } where first <= last
 
 pub spec fn Range.has(self, value: Int) -> Bool { @first <= value <= @last }
 
+// A range can have one more value than the largest Int.
+pub fn Range.value_count(self) -> u64 { u64(@last - @first) + 1 }
+
 pub data Wording { old_label: Text, new_label: Text }
 
 // Values in a row that all have the same old label and the same new one.
