@@ -20,6 +20,10 @@ pub spec fn new_label(answers: Answers, style: Style, value: Value) -> Text {
   answers.words_for(parts(style, value))
 }
 
+pub spec fn changes(answers: Answers, style: Style, value: Value) -> Bool {
+  answers.old_label(value) != new_label(answers, style, value)
+}
+
 // **A larger value never gets a label that stands for a smaller amount.**
 pub proof fn larger_never_reads_smaller(style: Style, smaller: Value, larger: Value) {
   require smaller <= larger

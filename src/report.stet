@@ -1,6 +1,7 @@
 // Prints the spans whose wording changes as they're found, and then sums up the range.
+import io
 import ./answers { Answers }
-import ./labels { new_label }
+import ./labels { changes }
 import ./legacy { Kind, Value }
 import ./rounding { Style }
 import ./spans { Span }
@@ -15,6 +16,11 @@ table continuation(is_below: Bool, is_above: Bool) -> Str {
 }
 
 fn print_span(span: Span) {
+  spec shown = span.stretch
+  claim io.printed()
+    == "{shown.range.first}..{shown.range.last}: {shown.wording.old_label} -> "
+      + "{shown.wording.new_label}{continuation(span.continues_below, span.continues_above)}\n"
+
   Stretch { range, wording } = span.stretch
   change = "{wording.old_label} -> {wording.new_label}"
   note = continuation(span.continues_below, span.continues_above)
@@ -26,6 +32,12 @@ fn describe(widest: Widest) -> Text {
 }
 
 fn print_summary(summary: Summary, range: Range) {
+  claim io.printed()
+    == "spans: {summary.span_count}\n"
+      + "values that change: {summary.changed_count} of {range.value_count()}\n"
+      + "widest old label: {describe(summary.widest_old)}\n"
+      + "widest new label: {describe(summary.widest_new)}\n"
+
   Console.print("spans: {summary.span_count}")
   Console.print("values that change: {summary.changed_count} of {range.value_count()}")
   Console.print("widest old label: {describe(summary.widest_old)}")
@@ -59,11 +71,20 @@ pub fn print(kind: Kind, style: Style, range: Range) {
       and spans_end_by(span.stretch.range.first - 1)
   }
 
-  // **No label in the range is wider than the widest that's reported,** which is one of them.
+  // **No label in the range is wider than the widest that's reported,** which is one of them. The
+  // count of the values that change is right too.
   claim before print_summary(summary, _) {
     every answers: Answers {
       if answers.can_be_trusted(kind) { summary.sums_up(answers, style, range.first, range.last) }
     }
+  }
+
+  // Only a whole report has a summary, which comes last and counts the spans above it.
+  claim never uses Stdout except [print_span, print_summary]
+  claim print_summary.calls.size == if succeeds { 1 } else { 0 }
+  claim before print_span(_) { print_summary never called }
+  claim before print_summary(summary, summed) {
+    summed == range and summary.span_count == print_span.calls.size
   }
 
   var summary = Summary {}
@@ -102,7 +123,7 @@ pub fn print(kind: Kind, style: Style, range: Range) {
 // Whether the values from `first` to `last` that are in a printed span are just those that change.
 spec fn lists_changes(answers: Answers, style: Style, first: Value, last: Int) -> Bool {
   every value in first..=last {
-    (answers.old_label(value) != new_label(answers, style, value))
+    changes(answers, style, value)
       == any print_span(span) returned _ { span.stretch.range.has(value) }
   }
 }

@@ -1,6 +1,6 @@
 // The totals and the widest labels that end a report.
 import ./answers { Answers }
-import ./labels { new_label }
+import ./labels { changes, new_label }
 import ./legacy { Value }
 import ./rounding { Style }
 import ./stretches { Range, Stretch }
@@ -35,6 +35,8 @@ pub fn Summary.add(edit self, stretch: Stretch) {
         }
       }
     }
+  } by {
+    counts_stretch(answers, style, first, stretch, stretch.range.last)
   }
 
   @widest_old.consider(stretch.wording.old_label, stretch.range.first)
@@ -48,7 +50,8 @@ pub fn Summary.add(edit self, stretch: Stretch) {
 // Whether this is the right summary of the values from `first` to `last`.
 pub spec fn Summary.sums_up(self, answers: Answers, style: Style, first: Value, last: Int) -> Bool {
   opaque
-  @widest_old.tops(first, last, value => answers.old_label(value))
+  @changed_count == count_changes(answers, style, first, last)
+    and @widest_old.tops(first, last, value => answers.old_label(value))
     and @widest_new.tops(first, last, value => new_label(answers, style, value))
 }
 
@@ -59,4 +62,24 @@ spec fn Widest.tops(self, first: Value, last: Int, label_at: fn(Value) -> Text) 
       or (first <= @value <= last
         and label_at(@value) == @label
         and every value in first..@value { label_at(value).char_count() < @width }))
+}
+
+spec fn count_changes(answers: Answers, style: Style, first: Value, last: Int) -> Int {
+  if last < first { return 0 }
+  count_changes(answers, style, first, last - 1) + if changes(answers, style, last) { 1 } else { 0 }
+}
+
+// All of a stretch's values change, or none does.
+proof fn counts_stretch(answers: Answers, style: Style, first: Value, stretch: Stretch, last: Int) {
+  require stretch.is_true(answers, style) and first <= stretch.range.first
+
+  spec before = stretch.range.first - 1
+
+  require before <= last <= stretch.range.last
+
+  claim count_changes(answers, style, first, last)
+    == count_changes(answers, style, first, before)
+      + if stretch.wording.old_label != stretch.wording.new_label { last - before } else { 0 }
+
+  if last > before { counts_stretch(answers, style, first, stretch, last - 1) }
 }
