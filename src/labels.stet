@@ -24,6 +24,14 @@ pub spec fn changes(answers: Answers, style: Style, value: Value) -> Bool {
   answers.old_label(value) != new_label(answers, style, value)
 }
 
+// Whether the old module's words tell one amount from the next. The tests read them back to see.
+pub spec fn words_tell_apart(answers: Answers, style: Style) -> Bool {
+  every value in 0..Int.max_value() {
+    style.round(value) == style.round(value + 1)
+      or new_label(answers, style, value) != new_label(answers, style, value + 1)
+  }
+}
+
 // **A larger value never gets a label that stands for a smaller amount.**
 pub proof fn larger_never_reads_smaller(style: Style, smaller: Value, larger: Value) {
   require smaller <= larger

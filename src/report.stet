@@ -1,7 +1,7 @@
 // Prints the spans whose wording changes as they're found, and then sums up the range.
 import io
 import ./answers { Answers }
-import ./labels { changes }
+import ./labels { changes, words_tell_apart }
 import ./legacy { Kind, Value }
 import ./rounding { Style }
 import ./spans { Span }
@@ -79,6 +79,11 @@ pub fn print(kind: Kind, style: Style, range: Range) {
     }
   }
 
+  // No span fails its check unless the old module breaks what's assumed of it.
+  claim every answers: Answers {
+    if answers.can_be_trusted(kind) and words_tell_apart(answers, style) { succeeds }
+  }
+
   // Only a whole report has a summary, which comes last and counts the spans above it.
   claim never uses Stdout except [print_span, print_summary]
   claim print_summary.calls.size == if succeeds { 1 } else { 0 }
@@ -107,6 +112,12 @@ pub fn print(kind: Kind, style: Style, range: Range) {
     invariant every answers: Answers {
       if answers.can_be_trusted(kind) {
         summary.sums_up(answers, style, range.first, search.reached)
+      }
+    }
+
+    invariant every answers: Answers {
+      if answers.were_given(kind) and words_tell_apart(answers, style) {
+        search.is_on_boundaries(answers)
       }
     }
 

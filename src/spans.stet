@@ -1,9 +1,10 @@
 // Bisection takes it on trust that the old module behaves, and nothing can be proved about C. So a
 // span is put to the module again before it's reported, and `Span.checked` alone can make one.
+import ./answers { Answers }
 import ./labels
 import ./legacy { Kind, Legacy, Value }
 import ./rounding { Style }
-import ./stretches { Range, Stretch, Wording }
+import ./stretches { Range, Stretch, Wording, is_boundary }
 
 // A stretch that has passed its check. It continues where the requested range cut it short.
 pub type Span {
@@ -48,6 +49,18 @@ pub fn Span.checked(kind: Kind, style: Style, requested: Range, stretch: Stretch
   claim if succeeds and result.continues_below { 0 < stretch.range.first <= requested.first }
   claim if succeeds and result.continues_above {
     requested.last <= stretch.range.last < Int.max_value()
+  }
+
+  // A true stretch that's as long as it can be is never refused.
+  claim every answers: Answers {
+    if answers.were_given(kind)
+        and stretch.is_true(answers, style)
+        and requested.has(stretch.range.first)
+        and requested.has(stretch.range.last)
+        and is_boundary(answers, style, requested, stretch.range.first - 1)
+        and is_boundary(answers, style, requested, stretch.range.last) {
+      succeeds
+    }
   }
 
   Range { first, last } = stretch.range

@@ -25,6 +25,15 @@ pub spec fn Stretch.is_true(self, answers: Answers, style: Style) -> Bool {
   }
 }
 
+// Whether a stretch has to end at `last`, or one start after it: it's at the edge of the range, or
+// the next value is worded differently.
+pub spec fn is_boundary(answers: Answers, style: Style, range: Range, last: Int) -> Bool {
+  last < range.first
+    or last >= range.last
+    or answers.old_label(last) != answers.old_label(last + 1)
+    or labels.new_label(answers, style, last) != labels.new_label(answers, style, last + 1)
+}
+
 // Returns the last value of the range that's like its first, by bisection. The values that are
 // alike have to be all in a row.
 //
@@ -117,13 +126,12 @@ pub type Search {
   claim max(@by_old.last, @by_new.last) <= @range.last
 
 pub fn Search.new(kind: Kind, style: Style, range: Range) -> Search {
-  claim every answers: Answers { result.is_true(answers) }
+  claim every answers: Answers { result.is_true(answers) and result.is_on_boundaries(answers) }
 
   nothing = Run { label: "", last: range.first - 1, reach: 0 }
   Search { kind, style, range, reached: nothing.last, by_old: nothing, by_new: nothing }
 }
 
-// Each stretch is as long as it can be.
 pub fn Search.next(edit self) -> Stretch? {
   // **The stretches cover the range with no hole or overlap.**
   claim match result {
@@ -135,6 +143,15 @@ pub fn Search.next(edit self) -> Stretch? {
   claim every answers: Answers {
     if answers.can_be_trusted(@kind) and (old self).is_true(answers) {
       @is_true(answers) and if result is some(stretch) { stretch.is_true(answers, @style) }
+    }
+  }
+
+  // Each stretch is as long as it can be.
+  claim every answers: Answers {
+    if answers.were_given(@kind)
+        and labels.words_tell_apart(answers, @style)
+        and (old self).is_on_boundaries(answers) {
+      @is_on_boundaries(answers)
     }
   }
 
@@ -154,4 +171,10 @@ pub spec fn Search.is_true(self, answers: Answers) -> Bool {
     and every value in @reached + 1..=@by_new.last {
       labels.new_label(answers, @style, value) == @by_new.label
     }
+}
+
+pub spec fn Search.is_on_boundaries(self, answers: Answers) -> Bool {
+  is_boundary(answers, @style, @range, @reached)
+    and is_boundary(answers, @style, @range, @by_old.last)
+    and is_boundary(answers, @style, @range, @by_new.last)
 }
