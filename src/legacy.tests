@@ -35,3 +35,20 @@ test "the longest parts fit in the glue's buffer" {
   expect Legacy.words(:duration, parts)
     == parts.map(part => "{part.count} {part.unit.name}s").join(" ")
 }
+
+test "any counts of any units are put into words, plural unless 1" (counts: [Value?; 7]) {
+  kind = each(Kind.all)
+  var parts = List<Part>()
+  for at, unit in reverse Legacy.units(kind) {
+    if counts[at] is some(count) { parts.push(Part { count, unit }) }
+  }
+
+  if parts.is_empty() { return }
+  expect Legacy.words(kind, parts)
+    == parts
+      .map(part => {
+        ending = if kind == :duration and part.count != 1 { "s" } else { "" }
+        "{part.count} {part.unit.name}{ending}"
+      })
+      .join(" ")
+}
