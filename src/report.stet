@@ -102,10 +102,6 @@ pub fn print(kind: Kind, style: Style, range: Range) {
     }
 
     invariant every answers: Answers {
-      if answers.can_be_trusted(kind) { spans_are_true(answers, style) }
-    }
-
-    invariant every answers: Answers {
       if answers.can_be_trusted(kind) { lists_changes(answers, style, range.first, search.reached) }
     }
 

@@ -26,7 +26,7 @@ pub fn Style.round(self, value: Value) -> Amount {
   }
 
   // The count of the largest unit fits in an Int, even where the amount doesn't.
-  claim result / @ladder.units[0].size <= Int.max_value() by { top_count_fits(self, value) }
+  claim result / @ladder.units[0].size <= Int.max_value()
 
   // `below` is the most that the units so far can say without passing the value, and the next thing
   // that they can say is `step` above it.

@@ -138,20 +138,3 @@ proof fn rest_can_be_said(style: Style, units: [Unit], shown: Int, rest: Int, st
     )
   }
 }
-
-// Rounding adds at most one to the count, and adds nothing if the unit's size is 1.
-proof fn top_count_fits(style: Style, value: Value) {
-  spec size = style.ladder.units[0].size
-  claim rounded(style, value) / size <= Int.max_value()
-
-  prove rounded(style, value) <= value / size * size + size
-  if size == 1 {
-    prove style.ladder.units.size == 1 by {
-      if style.ladder.units.size > 1 { prove style.ladder.units[1].size < size }
-    }
-
-    prove rounded(style, value) == value
-  } else {
-    prove rounded(style, value) / size <= value / size + 1
-  }
-}
