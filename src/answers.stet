@@ -28,7 +28,7 @@ pub spec fn Answers.never_come_back(self) -> Bool {
   }
 }
 
-// All that the claims about a report assume.
+// What the claims about a report's spans and summary assume.
 pub spec fn Answers.can_be_trusted(self, kind: Kind) -> Bool {
   @were_given(kind) and @never_come_back()
 }

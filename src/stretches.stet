@@ -35,7 +35,7 @@ pub spec fn is_boundary(answers: Answers, style: Style, range: Range, last: Int)
 }
 
 // Returns the last value of the range that's like its first, by bisection. The values that are
-// alike have to be all in a row.
+// alike have to be all in a row. Its claims are on its callers, since `is_alike` may call C.
 //
 // Most labels cover as many values as the one before did, so `likely_reach` says how far past the
 // first value to look before bisecting. It changes only how long the search takes.
@@ -60,7 +60,7 @@ fn last_alike(range: Range, likely_reach: Value, is_alike: fn(Value) -> Bool) ->
   low
 }
 
-// The values that one routine gives the same label.
+// The values that one routine gives the same label. Before a search starts, `last` may be -1.
 data Run { label: Text, last: Int, reach: Value }
 
 // The old module never comes back to a label that it has left, which is what lets this bisect.
@@ -132,6 +132,7 @@ pub fn Search.new(kind: Kind, style: Style, range: Range) -> Search {
   Search { kind, style, range, reached: nothing.last, by_old: nothing, by_new: nothing }
 }
 
+// Returns none once the range is used up.
 pub fn Search.next(edit self) -> Stretch? {
   // **The stretches cover the range with no hole or overlap.**
   claim match result {
@@ -173,6 +174,7 @@ pub spec fn Search.is_true(self, answers: Answers) -> Bool {
     }
 }
 
+// Whether no stretch or run so far stops short of a boundary.
 pub spec fn Search.is_on_boundaries(self, answers: Answers) -> Bool {
   is_boundary(answers, @style, @range, @reached)
     and is_boundary(answers, @style, @range, @by_old.last)

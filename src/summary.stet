@@ -26,6 +26,7 @@ pub data Summary {
 }
 
 pub fn Summary.add(edit self, stretch: Stretch) {
+  // If it was right up to this stretch, it's right to the stretch's end.
   claim every answers: Answers {
     every style: Style {
       every first in 0..=stretch.range.first {
