@@ -126,6 +126,7 @@ pub type Search {
   claim max(@by_old.last, @by_new.last) <= @range.last
 
 pub fn Search.new(kind: Kind, style: Style, range: Range) -> Search {
+  claim result.range == range and result.reached == range.first - 1
   claim every answers: Answers { result.is_true(answers) and result.is_on_boundaries(answers) }
 
   nothing = Run { label: "", last: range.first - 1, reach: 0 }
@@ -135,6 +136,7 @@ pub fn Search.new(kind: Kind, style: Style, range: Range) -> Search {
 // Returns none once the range is used up.
 pub fn Search.next(edit self) -> Stretch? {
   // **The stretches cover the range with no hole or overlap.**
+  claim @range == old @range
   claim match result {
     some(stretch) => stretch.range.first == old @reached + 1 and stretch.range.last == @reached
     none => @reached == old @reached and @reached == @range.last
