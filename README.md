@@ -43,24 +43,57 @@ It exits with 0 whether or not anything changes, with 1 if a span fails its chec
 wrong command line.
 
 ## What's proved
-For every ladder, option and value, of the counts and units that are handed to the old module to
-be put into words:
+**Labels.** For every ladder, option and value, of the counts and units that are handed to the old
+module to be put into words:
 - A larger value never gets a label that stands for a smaller amount.
 - Rounding up to a whole larger unit moves to that unit. No part of a label, even with the parts
   after it, adds up to a larger unit of the ladder.
 - A label stands for the closest amount that the ladder can say in the chosen direction, and has no
   more parts than were asked for.
+- The units come largest first, each at most once, so there's no `1 hour 1 hour`. There's no
+  `2 hours 0 minutes` either: only an amount of 0 has a count of 0, in the smallest unit.
+- Two values have the same counts and units exactly when they round to the same amount, and working
+  those out never overflows.
 
 The new label's text is just what the old module returns for those counts and units.
 
+**Reports.** Whatever the old module answers:
+- The search covers the range with no hole or overlap. Spans are inside the range, in order, and
+  never overlap.
+- The last four lines are printed only after a whole report, and count its spans rightly.
+- A span that fails its check gives exit code 1, and a whole report gives 0.
+
+Nothing can be proved about C, so the rest assumes two things of the old module (src/answers.stet):
+that it always gives the same answer to the same question, and that it never comes back to a label
+that it has left. Then, for every range, ladder and option:
+- Bisection ends on a boundary, and every value in a span has both of the span's labels.
+- In a whole report, every value whose wording changes is in a span, and no other value is. The
+  count of those values is right.
+- No old or new label in the range is wider than the widest that's reported. That label (if it
+  isn't empty) is the one at the value that's named, and no earlier value's is as wide.
+- If the old module also has different words for different amounts, no span fails its check.
+
+These are about the range and the ladder once they've been read. They don't say that a search ends,
+or how soon.
+
 ## What's checked as it runs
 Each span is put to the old module again, at both ends and just outside them, and a mismatch stops
-the report. It's proved that a span's line is only printed after that check has passed.
+the report. It's proved that a span's line is only printed after that check has passed. The check
+can't see a label that hides between the values that were asked about.
 
 ## What's only tested
-- That bisection misses no span, and that the values inside a span are like its ends. This relies on
-  the old module never coming back to a label that it has left. The tests compare it with labeling
-  every value, for the first million or so and around each unit.
-- The widest labels, the totals and the layout of the report.
-- Reading the options and ladders, and that the largest values cause no overflow.
-- All of the C, including its wording.
+- That the old module does as is assumed. src/old_rules.stet says separately what it should answer.
+  Those rules' counts and units are proved never to come back, and the C is tested against them:
+  - at both ends and the middle of every size's label, and of every duration's in the first 100
+    years, in the last 10 and around each power of two
+  - at random values of every magnitude
+  - at every value up to 64 MB and 2 years, by checking that no label comes back between those
+    ends. This calls the module directly, and not through src/legacy.c. slow/old_module.sh goes on
+    past 1 GB and 34 years.
+
+  Beyond that, a short run of wrong labels could go unseen. So test/old_module.sh also fails if the
+  source in legacy/ is edited at all.
+- The old module's wording, and the glue in src/legacy.c.
+- Reading the options and ladders, exit code 2, and what `label` and `old` print.
+- The wording of the report's notes and of its widest labels, and that its sums don't overflow.
+- How many probes bisection takes.
