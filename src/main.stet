@@ -56,6 +56,12 @@ fn StyleOptions.style(self, kind: Kind) -> Style {
 }
 
 fn run(command: Command) {
+  // **Output is written at once, and the work stops if it can't be.** None waits in a buffer, where
+  // a kill would lose it and a failed write would go unnoticed.
+  claim never uses Stdout except [io.write_stdout]
+  claim before Legacy.label(_, _) { io.write_stdout never failed }
+  claim before io.write_stdout(_) { io.write_stdout never failed }
+
   match command {
     :diff(kind, range, options) =>
       report.print(kind, options.style(kind), Range { first: range.first, last: range.last })
@@ -75,6 +81,9 @@ fn main() -> u8 {
   // **A report that stops at a failed check exits with 1,** and a whole one with 0.
   claim if Span.checked failed _ { result == 1 }
   claim if report.print returned _ { result == 0 }
+
+  // Lost output is never taken for success, or for a failed check.
+  claim if io.write_stdout failed _ { result == 101 or result == 141 }
 
   command = cli.read<Command>("friendly") catch e { return cli.report(e) }
   run(command) catch e {
