@@ -19,6 +19,7 @@
 6. Every value in my range whose wording changes is in a span, and no other value is.
 7. No label in my range is wider than the widest that's reported.
 8. A label names each unit at most once, largest first, and only an amount of 0 has a count of 0.
+9. If my output can't be written, the command stops at once, and its exit code says so.
 
 ## Other rules
 - The old module's units are powers of 1024 bytes, and its year is 365 days. Its faults stay as they

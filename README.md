@@ -40,7 +40,9 @@ of a second, and a thousand years of durations under a second.
     3 days 3 hours 46 minutes
 
 It exits with 0 whether or not anything changes, with 1 if a span fails its check, and with 2 for a
-wrong command line.
+wrong command line or a missing part of out/. If its output can't be written, as on a full disk, it
+stops at once with 101, or quietly with 141 after `| head`. It also exits with 101 if the old module
+crashes.
 
 ## What's proved
 **Labels.** For every ladder, option and value, of the counts and units that are handed to the old
@@ -62,6 +64,8 @@ The new label's text is just what the old module returns for those counts and un
   never overlap.
 - The last four lines are printed only after a whole report, and count its spans rightly.
 - A span that fails its check gives exit code 1, and a whole report gives 0.
+- No line waits in a buffer. If one can't be written, the search stops there, nothing more is
+  printed, and the exit code is 101 or 141.
 
 Nothing can be proved about C, so the rest assumes two things of the old module (src/answers.stet):
 that it always gives the same answer to the same question, and that it never comes back to a label

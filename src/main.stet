@@ -67,9 +67,9 @@ fn run(command: Command) {
       report.print(kind, options.style(kind), Range { first: range.first, last: range.last })
     :label(kind, values, options) => {
       style = options.style(kind)
-      for value in values { Console.print(labels.text(kind, style, value)) }
+      for value in values { io.write_stdout("{labels.text(kind, style, value)}\n") }
     }
-    :old(kind, values) => for value in values { Console.print(Legacy.label(kind, value)) }
+    :old(kind, values) => for value in values { io.write_stdout("{Legacy.label(kind, value)}\n") }
   }
 }
 
@@ -91,6 +91,13 @@ fn main() -> u8 {
       ladder.Problem(problem) => report_error(2, "--ladder: {problem.message()}")
       spans.Mismatch(mismatch) =>
         report_error(1, "a span failed its check at {mismatch.value}, so the report is incomplete")
+
+      // These are the codes that Stet gives any tool, after `| head` and for other lost output.
+      io.Error(lost) => if lost.reason is :closed {
+        141
+      } else {
+        report_error(101, lost.unquoted())
+      }
     }
   }
 

@@ -17,14 +17,16 @@ table continuation(is_below: Bool, is_above: Bool) -> Str {
 
 fn print_span(span: Span) {
   spec shown = span.stretch
-  claim io.printed()
-    == "{shown.range.first}..{shown.range.last}: {shown.wording.old_label} -> "
-      + "{shown.wording.new_label}{continuation(span.continues_below, span.continues_above)}\n"
+  claim if succeeds {
+    io.printed()
+      == "{shown.range.first}..{shown.range.last}: {shown.wording.old_label} -> "
+        + "{shown.wording.new_label}{continuation(span.continues_below, span.continues_above)}\n"
+  }
 
   Stretch { range, wording } = span.stretch
   change = "{wording.old_label} -> {wording.new_label}"
   note = continuation(span.continues_below, span.continues_above)
-  Console.print("{range.first}..{range.last}: {change}{note}")
+  io.write_stdout("{range.first}..{range.last}: {change}{note}\n")
 }
 
 fn describe(widest: Widest) -> Text {
@@ -32,19 +34,22 @@ fn describe(widest: Widest) -> Text {
 }
 
 fn print_summary(summary: Summary, range: Range) {
-  claim io.printed()
-    == "spans: {summary.span_count}\n"
-      + "values that change: {summary.changed_count} of {range.value_count()}\n"
-      + "widest old label: {describe(summary.widest_old)}\n"
-      + "widest new label: {describe(summary.widest_new)}\n"
+  claim if succeeds {
+    io.printed()
+      == "spans: {summary.span_count}\n"
+        + "values that change: {summary.changed_count} of {range.value_count()}\n"
+        + "widest old label: {describe(summary.widest_old)}\n"
+        + "widest new label: {describe(summary.widest_new)}\n"
+  }
 
-  Console.print("spans: {summary.span_count}")
-  Console.print("values that change: {summary.changed_count} of {range.value_count()}")
-  Console.print("widest old label: {describe(summary.widest_old)}")
-  Console.print("widest new label: {describe(summary.widest_new)}")
+  io.write_stdout("spans: {summary.span_count}\n")
+  io.write_stdout("values that change: {summary.changed_count} of {range.value_count()}\n")
+  io.write_stdout("widest old label: {describe(summary.widest_old)}\n")
+  io.write_stdout("widest new label: {describe(summary.widest_new)}\n")
 }
 
-// Stops at the first span that fails its check, so the summary is only printed for a whole report.
+// Stops at the first span that fails its check or can't be written, so the summary is only printed
+// for a whole report.
 pub fn print(kind: Kind, style: Style, range: Range) {
   // **Every span that's printed has passed its check,** and its wording does change.
   claim before print_span(span) {
@@ -81,12 +86,15 @@ pub fn print(kind: Kind, style: Style, range: Range) {
 
   // No span fails its check unless the old module breaks what's assumed of it.
   claim every answers: Answers {
-    if answers.can_be_trusted(kind) and words_tell_apart(answers, style) { succeeds }
+    if answers.can_be_trusted(kind) and words_tell_apart(answers, style) {
+      succeeds or io.write_stdout failed _
+    }
   }
 
   // Only a whole report has a summary, which comes last and counts the spans above it.
   claim never uses Stdout except [print_span, print_summary]
-  claim print_summary.calls.size == if succeeds { 1 } else { 0 }
+  claim print_summary.calls.size <= 1 and succeeds == (print_summary returned _)
+  claim before print_summary(_, _) { Span.checked never failed and print_span never failed }
   claim before print_span(_) { print_summary never called }
   claim before print_summary(summary, summed) {
     summed == range and summary.span_count == print_span.calls.size

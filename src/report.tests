@@ -15,6 +15,17 @@ test "a span that fails its check isn't printed, and nor is the summary" {
   expect Stdout.out == ""
 }
 
+test "nothing is written after a line that couldn't be" {
+  // The whole report has two spans, and then its last four lines.
+  lines_written = each(0..6)
+  for _ in 0..lines_written { Stdout.write_unbuffered.answer_next(:done) }
+  Stdout.write_unbuffered.answer_next(:failed(:full))
+
+  range = Range { first: 0, last: 2_000_000_000 }
+  expect print(:size, style(:size, "B,KB,MB,GB", 1), range) fails io.Error { reason: :full, .. }
+  expect Stdout.write_unbuffered.calls.size == lines_written + 1
+}
+
 expect Range { first: 0, last: Int.max_value() }.value_count() == 1 << 63
 
 // Reads the spans back out of what was printed, as the change that each value is given.
