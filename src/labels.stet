@@ -70,6 +70,10 @@ fn parts(style: Style, value: Value) -> List<Part> {
 
   // **There's no `2 hours 0 minutes` or `1 hour 1 hour`.** Only an amount of 0 has a count of 0.
   claim if style.round(value) > 0 { is_tidy(result) }
+  claim every i in 0..result.size {
+    every j in i + 1..result.size { result[i].unit.name != result[j].unit.name }
+  }
+
   claim if style.round(value) == 0 {
     result.size == 1 and style.ladder.units.last() == result[0].unit
   }

@@ -5,10 +5,18 @@ import ./legacy { Unit, UnitSize }
 // The units are largest first, as they are in a label.
 pub type Ladder { pub readonly units: List<Unit> }
   claim @units.size > 0 and descends(@units)
+  claim names_differ(@units)
 
 pub spec fn descends(units: [Unit]) -> Bool {
   every i in 0..units.size {
     every j in i + 1..units.size { units[i].size > units[j].size }
+  }
+}
+
+// A label shows only a unit's name, so two units with one name would read as the same.
+spec fn names_differ(units: [Unit]) -> Bool {
+  every i in 0..units.size {
+    every j in i + 1..units.size { units[i].name != units[j].name }
   }
 }
 
@@ -32,8 +40,14 @@ pub fn Problem.message(self) -> Text {
 
 // Takes the units smallest first.
 pub fn Ladder.of(rising: [Unit]) -> Ladder {
+  // No good ladder is refused, and no unit is dropped or changed.
+  spec falling = rising.reversed()
+  claim succeeds == (falling.size > 0 and descends(falling) and names_differ(falling))
+  claim if succeeds { result.units == falling }
+
   var units = List<Unit>()
   for unit in rising {
+    if units.any(below => below.name == unit.name) { fail Problem.out_of_order(unit.name) }
     if units.first() is some(below) and unit.size <= below.size {
       fail Problem.not_larger(unit.name)
     }

@@ -30,6 +30,11 @@ test "the words keep their order, and the sizes rise" {
   expect Ladder.of([]) fails Problem.empty
 }
 
+test "a word can't be used twice, even in a ladder that wasn't read from text" {
+  rising = [("hour", 60), ("day", 100), ("hour", 3600)].map(((name, size)) => Unit { name, size })
+  expect Ladder.of(rising) fails Problem.out_of_order("hour")
+}
+
 test "a size that's malformed or out of range is refused" {
   size = each("", "0", "0KB", "-5", "1.5KB", "KB", "2GB", "2MB", "9é", "9223372036854775808")
   expect sizes("KB,MB={size}") fails Problem.bad_size("MB")
