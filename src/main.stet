@@ -47,6 +47,19 @@ table default_parts(kind: Kind) -> PartLimit {
 }
 
 fn StyleOptions.style(self, kind: Kind) -> Style {
+  claim if succeeds {
+    result.direction == @direction and result.parts == (@parts else default_parts(kind))
+  }
+
+  claim if succeeds {
+    any Legacy.units(asked) returned units {
+      asked == kind and match @ladder {
+        some(text) => Ladder.parse(text, units) returned result.ladder
+        none => result.ladder.units == units.reversed()
+      }
+    }
+  }
+
   known = Legacy.units(kind)
   Style {
     ladder: if @ladder is some(text) { Ladder.parse(text, known) } else { Ladder.of(known) },
@@ -56,6 +69,17 @@ fn StyleOptions.style(self, kind: Kind) -> Style {
 }
 
 fn run(command: Command) {
+  // **`diff` reports on the kind, the range and the style that were asked for.**
+  claim if succeeds and command is :diff(kind, range, options) {
+    any StyleOptions.style(given, of_kind) returned style {
+      given == options
+        and of_kind == kind
+        and report.print(kind, style, Range { first: range.first, last: range.last }) returned _
+    }
+  }
+
+  claim report.print.calls.size <= 1
+
   // **Output is written at once, and the work stops if it can't be.** None waits in a buffer, where
   // a kill would lose it and a failed write would go unnoticed.
   claim never uses Stdout except [io.write_stdout]
@@ -81,6 +105,9 @@ fn main() -> u8 {
   // **A report that stops at a failed check exits with 1,** and a whole one with 0.
   claim if Span.checked failed _ { result == 1 }
   claim if report.print returned _ { result == 0 }
+
+  // A command that stops early, for any reason, is never taken for a success.
+  claim if run failed _ { result != 0 }
 
   // Lost output is never taken for success, or for a failed check.
   claim if io.write_stdout failed _ { result == 101 or result == 141 }

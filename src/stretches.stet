@@ -10,7 +10,11 @@ pub data Range { first: Value, last: Value } where first <= last
 pub spec fn Range.has(self, value: Int) -> Bool { @first <= value <= @last }
 
 // A range can have one more value than the largest Int.
-pub fn Range.value_count(self) -> u64 { u64(@last - @first) + 1 }
+pub fn Range.value_count(self) -> u64 {
+  claim result == @last - @first + 1
+
+  u64(@last - @first) + 1
+}
 
 pub data Wording { old_label: Text, new_label: Text }
 
