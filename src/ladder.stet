@@ -62,8 +62,14 @@ pub fn Ladder.of(rising: [Unit]) -> Ladder {
 // Reads a ladder such as "B,KB=1000,MB=1000KB". Its names have to be among the `known` ones, and in
 // their order, so that a word for more never stands for less. A name alone keeps its known size.
 pub fn Ladder.parse(text: Str, known: [Unit]) -> Ladder {
+  // **A ladder has only the old module's words, in their order.**
+  claim if succeeds { keeps_order(result.units.reversed(), known) }
+
   var rising = List<Unit>(), next_allowed = 0
   for entry in text.split(',') {
+    invariant keeps_order(rising, known)
+    invariant every unit in rising { place(unit, known) < next_allowed }
+
     (word, written_size) = entry.cut('=')
     name = word.trim()
     at = known.find_where(unit => unit.name == name) else fail Problem.unknown_unit(name)
@@ -76,10 +82,23 @@ pub fn Ladder.parse(text: Str, known: [Unit]) -> Ladder {
       known[at].size
     }
 
+    prove place(Unit { name, size }, known) == at
     rising.push(Unit { name, size })
   }
 
   Ladder.of(rising)
+}
+
+// Whether the names are all among the known ones, and in their order.
+spec fn keeps_order(rising: [Unit], known: [Unit]) -> Bool {
+  every i in 0..rising.size {
+    place(rising[i], known) >= 0
+      and every j in i + 1..rising.size { place(rising[i], known) < place(rising[j], known) }
+  }
+}
+
+spec fn place(unit: Unit, known: [Unit]) -> Int {
+  known.find_where(other => other.name == unit.name) else -1
 }
 
 const digits = ascii_set("0123456789")

@@ -15,6 +15,35 @@ test "a size is a number, or a count of an earlier unit" {
   expect sizes("EB=9223372036854775807") == [("EB", Int.max_value())]
 }
 
+type Written = left_out | name_alone | number(UnitSize) | count_of_previous(u16)
+
+test "any ladder is read with the sizes that it was written with" (choices: [Written; 7]) {
+  var entries = List<Text>(), expected = List<(Text, Int)>()
+  for at, unit in Legacy.units(:size) {
+    (previous_name, previous_size) = expected.first() else ("", 0)
+    (entry, size) = match choices[at] {
+      :left_out => continue
+      :name_alone => (unit.name, i128(unit.size))
+      :number(number) => ("{unit.name}={number}", i128(number))
+
+      // In the first entry, this is a plain number.
+      :count_of_previous(count) =>
+        ("{unit.name}={count}{previous_name}", i128(count) * max(previous_size, 1))
+    }
+
+    text = (entries + [entry]).join(",")
+    if not (1 <= size <= Int.max_value()) {
+      expect sizes(text) fails Problem.bad_size(_)
+    } else if size <= previous_size {
+      expect sizes(text) fails Problem.not_larger(_)
+    } else {
+      entries.push(entry)
+      expected.insert(0, (unit.name, Int(size)))
+      expect sizes(text) == expected
+    }
+  }
+}
+
 test "only the old module's words can be used" {
   expect sizes("B,KiB") fails Problem.unknown_unit("KiB")
   expect sizes("hour") fails Problem.unknown_unit("hour")
