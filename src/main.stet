@@ -3,6 +3,11 @@
 // friendly old KIND VALUE...
 //
 // STYLE is [--ladder UNITS] [--parts N] [--round DIRECTION].
+
+// **Every command ends, and no input crashes it,** as long as the old module answers.
+must only panic explicitly
+must terminate
+
 import cli
 import io
 import system

@@ -103,6 +103,8 @@ pub fn print(kind: Kind, style: Style, range: Range) {
   var summary = Summary {}
   var search = Search.new(kind, style, range)
   loop {
+    decreases range.last - search.reached
+    invariant summary.changed_count <= search.reached + 1
     invariant search.kind == kind and search.style == style and search.range == range
     invariant spans_end_by(search.reached)
     invariant every answers: Answers {

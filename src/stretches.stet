@@ -57,6 +57,8 @@ fn last_alike(range: Range, likely_reach: Value, is_alike: fn(Value) -> Bool) ->
   }
 
   while low < high {
+    decreases high - low
+
     middle = high - (high - low) / 2
     if is_alike(middle) { low = middle } else { high = middle - 1 }
   }

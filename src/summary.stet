@@ -26,6 +26,9 @@ pub data Summary {
 }
 
 pub fn Summary.add(edit self, stretch: Stretch) {
+  // Only earlier values have been counted, so the count can't overflow.
+  proved require @changed_count <= stretch.range.first
+
   // If it was right up to this stretch, it's right to the stretch's end.
   claim every answers: Answers {
     every style: Style {
