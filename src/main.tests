@@ -48,6 +48,15 @@ test "a bad style is refused, with the reason" with scenarios {
   })
 }
 
+test "a unit's name that isn't known is refused with the names that are" with scenarios {
+  with_tool(() => {
+    expect run_command("label duration 1 --ladder minutes,hours") == CommandResult {
+      exit_code: 2,
+      stderr: "friendly: --ladder: \"minutes\" isn't one of second, minute, hour, day, week, year\n",
+    }
+  })
+}
+
 test "diff lists the spans that change, and the widest labels" with scenarios {
   with_tool(() => {
     expect run_command("diff size --to 2000000000") == printed([
