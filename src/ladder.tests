@@ -1,4 +1,4 @@
-import ./legacy { Legacy }
+import ./legacy { Kind, Legacy }
 
 fn sizes(text: Str) -> List<(Text, Int)> {
   Ladder.parse(text, Legacy.units(:size)).units.map(unit => (unit.name, Int(unit.size)))
@@ -49,6 +49,17 @@ test "only the old module's words can be used" {
   expect sizes("hour") fails Problem.unknown_unit("hour")
   expect sizes("") fails Problem.unknown_unit("")
   expect sizes("B,,KB") fails Problem.unknown_unit("")
+}
+
+test "whatever name is refused, the message gives all those that would do" (ending: Text) {
+  known = Legacy.units(each(Kind.all))
+  for misspelled in known {
+    _ = Ladder.parse(misspelled.name + ending, known) catch problem {
+      if problem is :unknown_unit(..) {
+        expect known.all(unit => problem.message().contains(" {unit.name}"))
+      }
+    }
+  }
 }
 
 test "the words keep their order, and the sizes rise" {
