@@ -22,7 +22,7 @@ spec fn names_differ(units: [Unit]) -> Bool {
 
 pub type Problem =
   | empty
-  | unknown_unit(Text)
+  | unknown_unit(name: Text, known: List<Text>)
   | out_of_order(Text)
   | bad_size(Text)
   | not_larger(Text)
@@ -30,7 +30,7 @@ pub type Problem =
 pub fn Problem.message(self) -> Text {
   match self {
     :empty => "a ladder needs a unit"
-    :unknown_unit(name) => "the old module has no word \"{name}\""
+    :unknown_unit(name, known) => "\"{name}\" isn't one of {known.join(", ")}"
     :out_of_order(name) => "{name} is repeated or out of order"
     :bad_size(name) =>
       "{name} needs a size from 1 to {Int.max_value()}, as a number or a count of an earlier unit"
@@ -72,7 +72,8 @@ pub fn Ladder.parse(text: Str, known: [Unit]) -> Ladder {
 
     (word, written_size) = entry.cut('=')
     name = word.trim()
-    at = known.find_where(unit => unit.name == name) else fail Problem.unknown_unit(name)
+    at = known.find_where(unit => unit.name == name)
+      else fail Problem.unknown_unit(name, known.map(unit => unit.name))
     if at < next_allowed { fail Problem.out_of_order(name) }
     next_allowed = at + 1
 

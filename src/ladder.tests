@@ -45,10 +45,10 @@ test "any ladder is read with the sizes that it was written with" (choices: [Wri
 }
 
 test "only the old module's words can be used" {
-  expect sizes("B,KiB") fails Problem.unknown_unit("KiB")
-  expect sizes("hour") fails Problem.unknown_unit("hour")
-  expect sizes("") fails Problem.unknown_unit("")
-  expect sizes("B,,KB") fails Problem.unknown_unit("")
+  expect sizes("B,KiB") fails Problem.unknown_unit("KiB", _)
+  expect sizes("hour") fails Problem.unknown_unit("hour", _)
+  expect sizes("") fails Problem.unknown_unit("", _)
+  expect sizes("B,,KB") fails Problem.unknown_unit("", _)
 }
 
 test "whatever name is refused, the message gives all those that would do" (ending: Text) {

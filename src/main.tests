@@ -40,7 +40,7 @@ test "a bad style is refused, with the reason" with scenarios {
   with_tool(() => {
     expect run_command("label size 1 --ladder B,KiB") == CommandResult {
       exit_code: 2,
-      stderr: "friendly: --ladder: the old module has no word \"KiB\"\n",
+      stderr: "friendly: --ladder: \"KiB\" isn't one of B, KB, MB, GB, TB, PB, EB\n",
     }
 
     expect run_command("label size 1 --parts 0").exit_code == 2
