@@ -106,6 +106,26 @@ test "spans that touch are listed apart if either label differs" with scenarios 
   })
 }
 
+test "old, label and diff agree about any value" (
+  value: Value,
+  parts: PartLimit,
+  kind: Kind,
+  direction: Direction,
+) with scenarios {
+  with_tool(() => {
+    options = "--parts {parts} --round {direction.name}"
+    old_label = run_command("old {kind.name} {value}").stdout
+    new_label = run_command("label {kind.name} {value} {options}").stdout
+    output = run_command("diff {kind.name} --from {value} --to {value} {options}").stdout
+    expect output.lines()[0].cut_text(" (").0
+      == if old_label == new_label {
+        "spans: 0"
+      } else {
+        "{value}..{value}: {old_label.trim()} -> {new_label.trim()}"
+      }
+  })
+}
+
 test "a range that's backwards or has no end is refused" with scenarios {
   with_tool(() => {
     expect run_command("diff size --from 2 --to 1")
