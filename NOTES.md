@@ -9,6 +9,13 @@
   old one's is given beside it.
 - **May a ladder have a unit that the old module has no word for?** No, since the wording is kept. A
   ladder may leave units out and change their sizes.
+- **Should resizing a unit resize those above it?** It doesn't. In `B,KB=1000,MB` an MB is still
+  1048576 bytes, so labels go up to `1048 KB`, by way of `1024 KB`. The alternative is for a name
+  alone to keep its ratio to the unit below, or to be refused there.
+- **Should a unit with a count of 0 count toward `--parts`?** It does, as in the old module, though
+  it isn't shown. So with two parts, a day and five minutes is `1 day` and not `1 day 5 minutes`.
+- **Should a range with too many labels be refused?** It isn't. Its spans are printed as they're
+  found, and all the durations would take years. The alternative is a limit on the number of labels.
 
 ## Rules that must always hold
 1. A larger value never gets a label that stands for a smaller amount.
@@ -27,9 +34,8 @@
 - A unit needn't be a whole number of the one below it. Half a day short of 2 years is `2 years`, where
   the old module says `1 year 52 weeks`.
 - A ladder keeps the old module's order of words, each at most once, and its sizes have to rise.
-- Resizing a unit doesn't resize those above it: in `B,KB=1000,MB`, an MB is still 1048576 bytes.
-- A unit with a count of 0 isn't shown, but still counts toward `--parts`. So with two parts, a day
-  and five minutes is `1 day`.
+- A ladder names its units in the singular. Any other name is refused, with a list of the names.
+- A label only carries into units that its ladder has. On `B,KB`, a megabyte is `1024 KB`.
 - An amount of 0 is said in the ladder's smallest unit, as in `0 minutes`.
 - `--from` is 0 unless it's given. `--to` is required, since all the durations have too many labels
   to list.

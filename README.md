@@ -42,7 +42,7 @@ of a second, and a thousand years of durations under a second.
 It exits with 0 whether or not anything changes, with 1 if a span fails its check, and with 2 for a
 wrong command line or a missing part of out/. If its output can't be written, as on a full disk, it
 stops at once with 101, or quietly with 141 after `| head`. It also exits with 101 if the old module
-crashes.
+crashes as it answers.
 
 ## What's proved
 **Labels.** For every ladder, option and value, of the counts and units that are handed to the old
@@ -77,8 +77,12 @@ that it has left. Then, for every range, ladder and option:
   isn't empty) is the one at the value that's named, and no earlier value's is as wide.
 - If the old module also has different words for different amounts, no span fails its check.
 
-These are about the range and the ladder once they've been read. They don't say that a search ends,
-or how soon.
+**The command.** Once its command line has been read into options:
+- A `diff` that succeeds has reported on the kind, the range and the options that were given.
+- A ladder has only the old module's words, in their order, and its sizes rise.
+- Every search ends, as long as the old module answers and the output is read. That doesn't say how
+  soon: all the durations would take years.
+- No index is out of range and no sum overflows, short of a report with 2^63 spans.
 
 ## What's checked as it runs
 Each span is put to the old module again, at both ends and just outside them, and a mismatch stops
@@ -98,6 +102,7 @@ can't see a label that hides between the values that were asked about.
   Beyond that, a short run of wrong labels could go unseen. So test/old_module.sh also fails if the
   source in legacy/ is edited at all.
 - The old module's wording, and the glue in src/legacy.c.
-- Reading the options and ladders, exit code 2, and what `label` and `old` print.
-- The wording of the report's notes and of its widest labels, and that its sums don't overflow.
+- Reading the options, their defaults, and that a ladder has the units and sizes that were written.
+- Exit code 2, and what `label` and `old` print.
+- The wording of the report's notes and of its widest labels.
 - How many probes bisection takes.
