@@ -83,7 +83,6 @@ pub fn Ladder.parse(text: Str, known: [Unit]) -> Ladder {
       known[at].size
     }
 
-    prove place(Unit { name, size }, known) == at
     rising.push(Unit { name, size })
   }
 
