@@ -1,21 +1,7 @@
 # Notes
 
 ## Open questions about the spec
-- **Is a span every changed value in a row, or one change of wording?** It's one change of wording:
-  all of its values have the same old label and the same new one. So two spans can touch.
-- **What if the requested range cuts a span?** The span is listed only as far as the range goes. The
-  value just outside is still put to the old module, and the line says if the span goes on.
-- **Whose widest label is needed?** The new one's, over the whole range and not just the spans. The
-  old one's is given beside it.
-- **May a ladder have a unit that the old module has no word for?** No, since the wording is kept. A
-  ladder may leave units out and change their sizes.
-- **Should resizing a unit resize those above it?** It doesn't. In `B,KB=1000,MB` an MB is still
-  1048576 bytes, so labels go up to `1048 KB`, by way of `1024 KB`. The alternative is for a name
-  alone to keep its ratio to the unit below, or to be refused there.
-- **Should a unit with a count of 0 count toward `--parts`?** It does, as in the old module, though
-  it isn't shown. So with two parts, a day and five minutes is `1 day` and not `1 day 5 minutes`.
-- **Should a range with too many labels be refused?** It isn't. Its spans are printed as they're
-  found, and all the durations would take years. The alternative is a limit on the number of labels.
+None.
 
 ## Rules that must always hold
 1. A larger value never gets a label that stands for a smaller amount.
@@ -27,8 +13,23 @@
 7. No label in my range is wider than the widest that's reported.
 8. A label names each unit at most once, largest first, and only an amount of 0 has a count of 0.
 9. If my output can't be written, the command stops at once, and its exit code says so.
+10. A unit never keeps its old size by default when I've changed the size of the unit just before it.
+11. A ladder in which I give every size is read with those sizes, and is never refused as half resized.
 
 ## Other rules
+- A name alone is refused if the unit just before it in the ladder has a size other than its old one,
+  however that size is written and whichever units are left out. Otherwise it keeps its old size.
+- That refusal names the first unit that needs a size and the resized one before it, and says to use
+  `=`. If the ladder has another fault too, the message may be about that one instead.
+- A span is one change of wording: all of its values have the same old label and the same new one. So
+  two spans can touch.
+- A span is cut at the ends of the range. The value just outside is still put to the old module, and
+  the line says if the span goes on.
+- The widest label is over the whole range, and not just the spans. It's given for both old and new.
+- A ladder has only the old module's words. It may leave units out and change their sizes.
+- A unit with a count of 0 counts toward `--parts`, as in the old module, though it isn't shown. So
+  with two parts, a day and five minutes is `1 day` and not `1 day 5 minutes`.
+- No range is refused for having too many labels, though all the durations would take years.
 - The old module's units are powers of 1024 bytes, and its year is 365 days. Its faults stay as they
   are, since it stands for what the dashboard shows today.
 - A unit needn't be a whole number of the one below it. Half a day short of 2 years is `2 years`, where
