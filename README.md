@@ -39,6 +39,15 @@ of a second, and a thousand years of durations under a second.
     $ out/friendly label duration 100000 --ladder minute,hour,day=8hour --parts 3 --round down
     3 days 3 hours 46 minutes
 
+A name alone is refused if the unit just before it in the ladder has a size other than its old one.
+After `day=8hour` a week could be 5 days or 7, so the command doesn't guess.
+
+    $ out/friendly label size 1024000 --ladder B,KB=1000,MB,GB
+    friendly: --ladder: MB needs a size, since KB before it is resized. Give it with =, as in MB=SIZE
+
+This goes by the size, and not by how it's written: `B,KB=1024,MB`, `hour,day=24hour,week` and
+`B,KB=1000,MB=1048576,GB` are fine. Leaving units out makes no difference, so `KB=1000,GB` is refused.
+
 It exits with 0 whether or not anything changes, with 1 if a span fails its check, and with 2 for a
 wrong command line or a missing part of out/. If its output can't be written, as on a full disk, it
 stops at once with 101, or quietly with 141 after `| head`. It also exits with 101 if the old module

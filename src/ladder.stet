@@ -26,6 +26,7 @@ pub type Problem =
   | out_of_order(Text)
   | bad_size(Text)
   | not_larger(Text)
+  | needs_size(name: Text, resized: Text)
 
 pub fn Problem.message(self) -> Text {
   match self {
@@ -35,6 +36,8 @@ pub fn Problem.message(self) -> Text {
     :bad_size(name) =>
       "{name} needs a size from 1 to {Int.max_value()}, as a number or a count of an earlier unit"
     :not_larger(name) => "{name} has to be larger than the unit before it"
+    :needs_size(name, resized) =>
+      "{name} needs a size, since {resized} before it is resized. Give it with =, as in {name}=SIZE"
   }
 }
 
@@ -60,7 +63,8 @@ pub fn Ladder.of(rising: [Unit]) -> Ladder {
 }
 
 // Reads a ladder such as "B,KB=1000,MB=1000KB". Its names have to be among the `known` ones, and in
-// their order, so that a word for more never stands for less. A name alone keeps its known size.
+// their order, so that a word for more never stands for less. A name alone keeps its known size,
+// and is refused after a unit that was resized, since nothing says whether it should follow suit.
 pub fn Ladder.parse(text: Str, known: [Unit]) -> Ladder {
   // **A ladder has only the old module's words, in their order.**
   claim if succeeds { keeps_order(result.units.reversed(), known) }
@@ -79,6 +83,8 @@ pub fn Ladder.parse(text: Str, known: [Unit]) -> Ladder {
 
     size = if written_size is some(written) {
       parse_size(written.trim(), rising) else fail Problem.bad_size(name)
+    } else if rising.last() is some(below) and not known.has(below) {
+      fail Problem.needs_size(name, below.name)
     } else {
       known[at].size
     }

@@ -15,15 +15,31 @@ test "a size is a number, or a count of an earlier unit" {
   expect sizes("EB=9223372036854775807") == [("EB", Int.max_value())]
 }
 
-type Written = left_out | name_alone | number(UnitSize) | count_of_previous(u16)
+test "a name alone is refused after a resized unit, and the first such name is reported" {
+  expect sizes("B,KB=1000,MB,GB") fails Problem.needs_size("MB", "KB")
+  expect sizes("KB=1000,GB") fails Problem.needs_size("GB", "KB")
+  expect sizes("B=2,KB,MB=5000,GB") fails Problem.needs_size("KB", "B")
+
+  // Another unit's old size is still a new size for this one.
+  expect sizes("KB=1048576,GB") fails Problem.needs_size("GB", "KB")
+}
+
+test "a name alone may follow a unit of its old size, however that's written" {
+  expect sizes("B,KB={each("1024", "1024B", " 01024 B ")},MB") == sizes("B,KB,MB")
+  expect sizes("B,MB=1048576,TB") == sizes("B,MB,TB")
+  expect sizes("B=2,KB=512B,MB") == [("MB", 1 << 20), ("KB", 1024), ("B", 2)]
+}
+
+type Written = left_out | name_alone | old_size | number(UnitSize) | count_of_previous(u16)
 
 test "any ladder is read with the sizes that it was written with" (choices: [Written; 7]) {
-  var entries = List<Text>(), expected = List<(Text, Int)>()
+  var entries = List<Text>(), expected = List<(Text, Int)>(), is_previous_resized = false
   for at, unit in Legacy.units(:size) {
     (previous_name, previous_size) = expected.first() else ("", 0)
     (entry, size) = match choices[at] {
       :left_out => continue
       :name_alone => (unit.name, i128(unit.size))
+      :old_size => ("{unit.name}={unit.size}", i128(unit.size))
       :number(number) => ("{unit.name}={number}", i128(number))
 
       // In the first entry, this is a plain number.
@@ -32,13 +48,18 @@ test "any ladder is read with the sizes that it was written with" (choices: [Wri
     }
 
     text = (entries + [entry]).join(",")
-    if not (1 <= size <= Int.max_value()) {
+    if choices[at] is :name_alone and is_previous_resized {
+      expect sizes(text) fails Problem.needs_size(name, resized)
+        and name == unit.name
+        and resized == previous_name
+    } else if not (1 <= size <= Int.max_value()) {
       expect sizes(text) fails Problem.bad_size(_)
     } else if size <= previous_size {
       expect sizes(text) fails Problem.not_larger(_)
     } else {
       entries.push(entry)
       expected.insert(0, (unit.name, Int(size)))
+      is_previous_resized = size != unit.size
       expect sizes(text) == expected
     }
   }

@@ -57,6 +57,42 @@ test "a unit's name that isn't known is refused with the names that are" with sc
   })
 }
 
+test "a half-resized ladder is refused, with the unit that needs a size" with scenarios {
+  with_tool(() => {
+    for (command, name, resized) in [
+      ("label size 1024000 --ladder B,KB=1000,MB,GB", "MB", "KB"),
+      ("diff size --to 2000 --ladder B,KB=1000,MB=1000KB,GB", "GB", "MB"),
+      ("label duration 576000 --ladder minute,hour,day=8hour,week", "week", "day"),
+      ("label size 5000000000 --ladder KB=1000,GB", "GB", "KB"),
+    ] {
+      expect run_command(command) == CommandResult {
+        exit_code: 2,
+        stderr: "friendly: --ladder: {name} needs a size, since {resized} before it is resized. "
+          + "Give it with =, as in {name}=SIZE\n",
+      }
+    }
+  })
+}
+
+test "a ladder is taken if each unit after a resized one has a size" with scenarios {
+  with_tool(() => {
+    work_week = "minute,hour,day=8hour,week=5day"
+    expect run_command("label duration 144000 172800 576000 --ladder {work_week}")
+      == printed(["1 week", "1 week 1 day", "4 weeks"])
+    expect run_command("label duration 86700 603000 --ladder hour,day=24hour,week")
+      == printed(["1 day", "1 week"])
+    expect run_command("label size 999500 1073741824 --ladder B,KB=1000,MB=1048576,GB")
+      == printed(["1000 KB", "1 GB"])
+    expect run_command("diff size --from 1048000 --to 1048600 --ladder B,KB=1024,MB") == printed([
+      "1048064..1048575: 1024 KB -> 1 MB",
+      "spans: 1",
+      "values that change: 512 of 601",
+      `widest old label: 7 characters, "1023 KB", first at 1048000`,
+      `widest new label: 7 characters, "1023 KB", first at 1048000`,
+    ])
+  })
+}
+
 test "diff lists the spans that change, and the widest labels" with scenarios {
   with_tool(() => {
     expect run_command("diff size --to 2000000000") == printed([
