@@ -89,6 +89,8 @@ that it has left. Then, for every range, ladder and option:
 **The command.** Once its command line has been read into options:
 - A `diff` that succeeds has reported on the kind, the range and the options that were given.
 - A ladder has only the old module's words, in their order, and its sizes rise.
+- In a ladder that's accepted, a unit that's written with no `=` has its old size, and so has the unit
+  just before it. A ladder that gives every size is never refused as half resized.
 - Every search ends, as long as the old module answers and the output is read. That doesn't say how
   soon: all the durations would take years.
 - No index is out of range and no sum overflows, short of a report with 2^63 spans.
@@ -112,6 +114,7 @@ can't see a label that hides between the values that were asked about.
   source in legacy/ is edited at all.
 - The old module's wording, and the glue in src/legacy.c.
 - Reading the options, their defaults, and that a ladder has the units and sizes that were written.
+- That a name alone is accepted wherever it may be, and which units a refusal names.
 - Exit code 2, and what `label` and `old` print.
 - The wording of the report's notes and of its widest labels.
 - How many probes bisection takes.

@@ -69,10 +69,24 @@ pub fn Ladder.parse(text: Str, known: [Unit]) -> Ladder {
   // **A ladder has only the old module's words, in their order.**
   claim if succeeds { keeps_order(result.units.reversed(), known) }
 
+  spec entries = text.split(',').remaining()
+
+  // **A name alone has its old size, and so has the unit just before it.**
+  claim if succeeds {
+    result.units.size == entries.size and defaults_are_safe(entries, result.units.reversed(), known)
+  }
+
+  // **A ladder that gives every size is never refused as half resized.**
+  claim if fails Problem.needs_size(_, _) {
+    any entry in entries { not entry.has('=') }
+  }
+
   var rising = List<Unit>(), next_allowed = 0
   for entry in text.split(',') {
     invariant keeps_order(rising, known)
     invariant every unit in rising { place(unit, known) < next_allowed }
+    invariant rising.size <= entries.size and _rest.remaining() == entries[rising.size..]
+    invariant defaults_are_safe(entries, rising, known)
 
     (word, written_size) = entry.cut('=')
     name = word.trim()
@@ -105,6 +119,15 @@ spec fn keeps_order(rising: [Unit], known: [Unit]) -> Bool {
 
 spec fn place(unit: Unit, known: [Unit]) -> Int {
   known.find_where(other => other.name == unit.name) else -1
+}
+
+// Whether each unit whose entry gives no size is a known one, as is any unit just before it.
+spec fn defaults_are_safe(entries: [List<u8>], rising: [Unit], known: [Unit]) -> Bool {
+  every i in 0..min(entries.size, rising.size) {
+    if not entries[i].has('=') {
+      known.has(rising[i]) and (i == 0 or known.has(rising[i - 1]))
+    }
+  }
 }
 
 const digits = ascii_set("0123456789")
