@@ -15,8 +15,15 @@ None.
 9. If my output can't be written, the command stops at once, and its exit code says so.
 10. A unit never keeps its old size by default when I've changed the size of the unit just before it.
 11. A ladder in which I give every size is read with those sizes, and is never refused as half resized.
+12. Asking for more decimals, or more digits, never moves a label further from its value.
+13. Rules 1 to 3 go by the number as it's printed, decimals and all. For rule 3, the ladder can say
+    every label that my `--decimals` or `--digits` allows.
+14. Rules 5 to 7 hold with either of those options too.
 
 ## Other rules
+- `--decimals` and `--digits` only clash with a `--parts` that's given. Without one, a duration has
+  one part and not its usual two, even with `--decimals 0`.
+- Options that clash are all named in the refusal. If an N is wrong too, the message is about that.
 - A name alone is refused if the unit just before it in the ladder has a size other than its old one,
   however that size is written and whichever units are left out. Otherwise it keeps its old size.
 - That refusal names the first unit that needs a size and the resized one before it, and says to use
@@ -40,5 +47,6 @@ None.
 - An amount of 0 is said in the ladder's smallest unit, as in `0 minutes`.
 - `--from` is 0 unless it's given. `--to` is required, since all the durations have too many labels
   to list.
-- A label's width is its count of characters. Of several equally wide, the first is reported.
+- A label's width is its count of characters, with any point and decimals. Of several equally wide,
+  the first is reported.
 - Spans are printed as they're found. A report that lacks its last four lines is incomplete.
