@@ -7,6 +7,17 @@ import ./legacy { Unit, Value }
 
 pub type Direction = nearest | down | up
 
+// Whether a value that's `rest` above one amount goes to the next, which is `step` above that one.
+pub fn Direction.goes_up(self, rest: i128, step: i128) -> Bool {
+  proved require 0 <= rest < step
+
+  match self {
+    :nearest => rest >= step - rest
+    :down => false
+    :up => rest > 0
+  }
+}
+
 // How many units a label may span, counting down from the largest that it has.
 pub type PartLimit = Int where it >= 1
 
@@ -46,12 +57,5 @@ pub fn Style.round(self, value: Value) -> Amount {
     if below > 0 { shown += 1 }
   }
 
-  rest = value - below
-  goes_up = match @direction {
-    :nearest => rest >= step - rest
-    :down => false
-    :up => rest > 0
-  }
-
-  if goes_up { below + step } else { below }
+  if @direction.goes_up(value - below, step) { below + step } else { below }
 }

@@ -1,4 +1,5 @@
 // Styles for the tests of several modules.
+import ./decimals { DecimalLimit }
 import ./ladder { Ladder }
 import ./legacy { Kind, Legacy, Unit }
 import ./rounding { Direction, PartLimit, Style }
@@ -8,6 +9,17 @@ pub fn style(kind: Kind, units: Str, parts: PartLimit, direction: Direction = :n
 }
 
 pub const all_durations = "second,minute,hour,day,week,year"
+
+pub const all_limits: List<DecimalLimit> = [
+  :decimals(0),
+  :decimals(1),
+  :decimals(2),
+  :decimals(3),
+  :digits(1),
+  :digits(2),
+  :digits(3),
+  :digits(4),
+]
 
 type Gap = Int where 1 <= it <= 12
 type FewParts = Int where 1 <= it <= 5

@@ -1,0 +1,97 @@
+import ./legacy { Kind, Legacy }
+import ./samples { SmallStyle, all_durations, all_limits }
+
+fn ladder_of(kind: Kind, units: Str) -> Ladder { Ladder.parse(units, Legacy.units(kind)) }
+
+test "a value goes to the closest count in the chosen direction, and a half goes up" {
+  sizes = ladder_of(:size, "B,KB")
+  expect round(sizes, :decimals(1), :nearest, 1279) == 1200 * 1024
+  expect round(sizes, :decimals(1), :nearest, 1280) == 1300 * 1024
+  expect round(sizes, :decimals(1), :down, 1280) == 1200 * 1024
+  expect round(sizes, :decimals(1), :up, 1025) == 1100 * 1024
+  expect round(sizes, :decimals(1), :up, 1536) == 1500 * 1024
+}
+
+test "a longer count has fewer decimals, and a whole one is always allowed" {
+  thousands = ladder_of(:size, "KB=1000")
+  for (value, expected) in [
+    (123, 123),
+    (1234, 1234),
+    (12_345, 12_340),
+    (123_456, 123_400),
+    (1_234_567, 1_234_000),
+    (12_345_678, 12_345_000),
+  ] {
+    expect round(thousands, :digits(4), :down, value) == expected * 1000
+  }
+}
+
+test "a year comes before 52.2 weeks" {
+  durations = ladder_of(:duration, all_durations)
+  expect round(durations, :decimals(1), :nearest, 31_523_039) == 52_100 * 604_800
+  expect round(durations, :decimals(1), :nearest, 31_523_040) == 1000 * 31_536_000
+}
+
+test "the largest value is rounded exactly" {
+  largest = Int.max_value()
+  expect round(ladder_of(:size, "B"), each(all_limits), each(Direction.all), largest)
+    == i128(largest) * 1000
+  expect round(ladder_of(:size, "KB=3"), :decimals(3), :down, largest) == i128(largest) * 1000 - 1
+  expect round(ladder_of(:size, "EB={largest - 1}"), :decimals(3), :up, largest)
+    == i128(largest - 1) * 1001
+}
+
+// Counts the digits that would be printed. The count is in thousandths.
+fn model_allows(limit: DecimalLimit, count: Int) -> Bool {
+  var places = 3, left = count
+  while places > 0 and left % 10 == 0 {
+    places -= 1
+    left /= 10
+  }
+
+  match limit {
+    :decimals(most) => places <= most
+    :digits(most) => places == 0 or "{count / 1000}".size + places <= most
+  }
+}
+
+// Tries each count of each unit in turn, outward from the value, and keeps the closest two amounts.
+fn model_round(units: [Unit], limit: DecimalLimit, direction: Direction, value: Int) -> Int {
+  exact = value * 1000
+  var amounts = List<Int>()
+  for at, unit in units {
+    least = if at == units.size - 1 { 0 } else { 1000 }
+    most = if at == 0 { Int.max_value() } else { (units[at - 1].size * 1000 - 1) / unit.size }
+    var low = min(exact / unit.size, most), high = max(exact.ceil_div(unit.size), least)
+    while low >= least and not model_allows(limit, low) { low -= 1 }
+    while high <= most and not model_allows(limit, high) { high += 1 }
+    if low >= least { amounts.push(low * unit.size) }
+    if high <= most { amounts.push(high * unit.size) }
+  }
+
+  below = amounts.filter(amount => amount <= exact).max() else panic("0 can be said")
+  above = amounts.filter(amount => amount >= exact).min() else panic("the top unit has no end")
+  match direction {
+    :down => below
+    :up => above
+    :nearest => if exact - below < above - exact { below } else { above }
+  }
+}
+
+test "it agrees with a search through the counts of every unit" (sample: SmallStyle, seed: u16) {
+  small = sample.style()
+  for limit in all_limits {
+    for value in [seed % 16, seed % 128, seed % 1024, seed] {
+      expect round(small.ladder, limit, small.direction, value)
+        == model_round(small.ladder.units, limit, small.direction, value)
+    }
+  }
+}
+
+test "with no decimals, it rounds as one part does" (sample: SmallStyle, value: Value) {
+  one_part = SmallStyle { ..sample, parts: 1 }.style()
+  limit = each(DecimalLimit.decimals(0), DecimalLimit.digits(1))
+  for tried in [value, value % 128] {
+    expect round(one_part.ladder, limit, one_part.direction, tried) == one_part.round(tried) * 1000
+  }
+}
