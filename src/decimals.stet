@@ -37,6 +37,24 @@ pub fn round(
   if direction.goes_up(exact - below, above - below) { above } else { below }
 }
 
+// The "1.5 GB" of a label.
+pub data Quantity { whole: Value, thousandths: Fraction, unit: Unit }
+type Fraction = Int where 0 <= it < 1000
+
+// Takes an amount that `round` returned.
+pub fn Quantity.of(amount: Thousandths, ladder: Ladder) -> Quantity {
+  unit = ladder.units[unit_position(ladder, amount)]
+  count = amount / unit.size
+  Quantity { whole: Int(count / 1000), thousandths: Int(count % 1000), unit }
+}
+
+// Writes a count that isn't whole, with no zeros at its end.
+pub fn Quantity.count_text(self) -> Text {
+  if @thousandths % 100 == 0 { return "{@whole}.{@thousandths / 100}" }
+  if @thousandths % 10 == 0 { return "{@whole}.{(@thousandths / 10).zero_pad(2)}" }
+  "{@whole}.{@thousandths.zero_pad(3)}"
+}
+
 fn in_thousandths(value: Value) -> Thousandths { i128(value) * 1000 }
 
 // Finds the largest unit that the amount reaches, or else the smallest.

@@ -92,6 +92,7 @@ test "with no decimals, it rounds as one part does" (sample: SmallStyle, value: 
   one_part = SmallStyle { ..sample, parts: 1 }.style()
   limit = each(DecimalLimit.decimals(0), DecimalLimit.digits(1))
   for tried in [value, value % 128] {
-    expect round(one_part.ladder, limit, one_part.direction, tried) == one_part.round(tried) * 1000
+    expect round(one_part.ladder, limit, one_part.direction, tried)
+      == one_part.round_to_parts(tried) * 1000
   }
 }

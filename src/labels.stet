@@ -1,23 +1,41 @@
 // The new labels: the new rounding, in the old module's words.
 import ./answers { Answers }
+import ./decimals { Quantity }
 import ./ladder { descends }
 import ./legacy { Kind, Legacy, Part, Unit, Value }
 import ./rounding { Amount, Style, can_say }
 
+// A label, before it's put into words. The old module only takes whole counts.
+type Label = whole(List<Part>) | fractional(Quantity)
+
 pub fn text(kind: Kind, style: Style, value: Value) -> Text {
-  // **The words are the old module's,** for just these parts.
-  claim Legacy.words(kind, parts(style, value)) returned result
+  // **The words are the old module's,** for just these counts and units.
+  claim match label(style, value) {
+    :whole(counted) => Legacy.words(kind, counted) returned result
+    :fractional(quantity) => any Legacy.plural(asked, unit) returned word {
+      asked == kind and unit == quantity.unit and result == with_word(quantity, word)
+    }
+  }
+
   claim every answers: Answers {
     if answers.were_given(kind) { result == new_label(answers, style, value) }
   }
 
-  Legacy.words(kind, parts(style, value))
+  match label(style, value) {
+    :whole(counted) => Legacy.words(kind, counted)
+    :fractional(quantity) => with_word(quantity, Legacy.plural(kind, quantity.unit))
+  }
 }
+
+fn with_word(quantity: Quantity, word: Str) -> Text { "{quantity.count_text()} {word}" }
 
 // What `text` would return, whether or not it's called.
 pub spec fn new_label(answers: Answers, style: Style, value: Value) -> Text {
   opaque
-  answers.words_for(parts(style, value))
+  match label(style, value) {
+    :whole(counted) => answers.words_for(counted)
+    :fractional(quantity) => with_word(quantity, answers.plural(quantity.unit))
+  }
 }
 
 pub spec fn changes(answers: Answers, style: Style, value: Value) -> Bool {
@@ -35,14 +53,14 @@ pub spec fn words_tell_apart(answers: Answers, style: Style) -> Bool {
 // **A larger value never gets a label that stands for a smaller amount.**
 pub proof fn larger_never_reads_smaller(style: Style, smaller: Value, larger: Value) {
   require smaller <= larger
-  claim stands_for(parts(style, smaller)) <= stands_for(parts(style, larger))
+  claim label(style, smaller).amount() <= label(style, larger).amount()
 
   rounding.larger_is_never_less(style, smaller, larger)
 }
 
 // **Values of one amount have one label,** and no other value has it.
 pub proof fn one_label_for_each_amount(style: Style, a: Value, b: Value) {
-  claim (parts(style, a) == parts(style, b)) == (style.round(a) == style.round(b))
+  claim (label(style, a) == label(style, b)) == (style.round(a) == style.round(b))
 }
 
 // So where two values have one amount, all that lie between them have one label.
@@ -57,11 +75,28 @@ pub proof fn one_label_between(answers: Answers, style: Style, first: Value, las
   }
 }
 
+fn label(style: Style, value: Value) -> Label {
+  claim result.amount() == style.round(value)
+
+  if style.decimal_limit is none { return :whole(parts(style, value)) }
+  quantity = Quantity.of(style.round(value), style.ladder)
+  if quantity.thousandths > 0 { return :fractional(quantity) }
+  :whole([Part { count: quantity.whole, unit: quantity.unit }])
+}
+
+// What it stands for, in thousandths.
+spec fn Label.amount(self) -> Int {
+  match self {
+    :whole(counted) => stands_for(counted) * 1000
+    :fractional(quantity) => (quantity.whole * 1000 + quantity.thousandths) * quantity.unit.size
+  }
+}
+
 // As in the old labels, a unit with a count of 0 is left out, unless there's nothing else to show.
 fn parts(style: Style, value: Value) -> List<Part> {
   claim never panics except ["deep recursion"]  // `split` goes one level deeper for each unit.
   claim terminates
-  claim stands_for(result) == style.round(value)
+  claim stands_for(result) == style.round_to_parts(value)
   claim 1 <= result.size <= style.parts
   claim every part in result { style.ladder.units.has(part.unit) }
 
@@ -69,17 +104,17 @@ fn parts(style: Style, value: Value) -> List<Part> {
   claim is_carried(result, style.ladder.units)
 
   // **There's no `2 hours 0 minutes` or `1 hour 1 hour`.** Only an amount of 0 has a count of 0.
-  claim if style.round(value) > 0 { is_tidy(result) }
+  claim if style.round_to_parts(value) > 0 { is_tidy(result) }
   claim every i in 0..result.size {
     every j in i + 1..result.size { result[i].unit.name != result[j].unit.name }
   }
 
-  claim if style.round(value) == 0 {
+  claim if style.round_to_parts(value) == 0 {
     result.size == 1 and style.ladder.units.last() == result[0].unit
   }
 
   units = style.ladder.units
-  amount = style.round(value)
+  amount = style.round_to_parts(value)
   if amount == 0 { return [Part { count: 0, unit: units[units.size - 1] }] }
   split(amount, units)
 }

@@ -1,5 +1,6 @@
+import ./decimals { DecimalLimit }
 import ./rounding { Direction }
-import ./samples { SmallStyle, all_durations, style }
+import ./samples { SmallStyle, all_durations, all_limits, style, with_decimals }
 
 test "rounding up to a whole larger unit moves to that unit" {
   sizes = style(:size, "B,KB,MB,GB", 1)
@@ -48,7 +49,7 @@ test "the words say the rounded amount, in few enough parts, fully carried" (sam
   small = sample.style()
   for value in 0..260 {
     said = read_back(small, text(:duration, small, value))
-    expect said.sum(part => part.0) == small.round(value)
+    expect said.sum(part => part.0) == small.round_to_parts(value)
     expect said.size <= small.parts
     expect said.size == 1 or said.all(part => part.0 > 0)
     expect every at in 1..said.size { said[at - 1].1 > said[at].1 }
@@ -56,5 +57,76 @@ test "the words say the rounded amount, in few enough parts, fully carried" (sam
       from_here = said[at..].sum(part => part.0)
       expect small.ladder.units.all(unit => unit.size <= size or from_here < unit.size)
     }
+  }
+}
+
+test "zeros at the end of the decimals are dropped, and so is a point with nothing after it" {
+  thousands = with_decimals(style(:size, "KB=1000", 1), :decimals(3))
+  expect [0, 1, 10, 100, 1005, 1050, 1500, 1230, 2000, 10_000]
+      .map(n => text(:size, thousands, n))
+      .join(", ")
+    == "0 KB, 0.001 KB, 0.01 KB, 0.1 KB, 1.005 KB, 1.05 KB, 1.5 KB, 1.23 KB, 2 KB, 10 KB"
+}
+
+test "a count that isn't whole takes the plural" {
+  tenths = with_decimals(style(:duration, "minute,hour", 1), :decimals(1))
+  expect [0, 30, 60, 66, 3600, 3960].map(value => text(:duration, tenths, value))
+    == ["0 minutes", "0.5 minutes", "1 minute", "1.1 minutes", "1 hour", "1.1 hours"]
+}
+
+test "the largest value has a label with decimals on any ladder" {
+  largest = Int.max_value()
+  for (units, expected) in [
+    ("B", "{largest} B"),
+    ("KB=2", "{largest / 2}.5 KB"),
+    ("B,EB", "8 EB"),
+    ("EB={largest - 1}", "1.001 EB"),
+    ("PB={largest - 1},EB={largest}", "1 EB"),
+  ] {
+    expect text(:size, with_decimals(style(:size, units, 1, :up), :decimals(3)), largest)
+      == expected
+  }
+}
+
+// Reads a label of one part as its reader would, and expects it to be one that the limit allows.
+// Returns what it stands for, in thousandths.
+fn read_allowed(units: [Unit], limit: DecimalLimit, said: Str) -> i128 {
+  [number, word] = said.words().list() else panic("it has one part")
+  (whole, after_point) = number.cut('.')
+  places = after_point else ""
+  expect after_point != "" and not places.ends_with("0")
+  expect whole == "0" or not whole.starts_with("0")
+  expect word.ends_with("s") == (number != "1")
+  expect match limit {
+    :decimals(most) => places.size <= most
+    :digits(most) => places.is_empty() or whole.size + places.size <= most
+  }
+
+  at = units.find_where(unit => unit.name == word.trim_suffix("s")) else panic("it's a unit")
+  amount = i128.parse(whole + places.pad_end(3, '0')) * units[at].size
+  expect whole != "0" or at == units.size - 1
+  expect at == 0 or amount < i128(units[at - 1].size) * 1000
+  amount
+}
+
+test "a label with decimals is allowed, and says the rounded amount" (
+  sample: SmallStyle,
+  value: Value,
+) {
+  for limit in all_limits {
+    small = with_decimals(sample.style(), limit)
+    for tried in [value % 16, value % 128, value % 65_536, value] {
+      expect read_allowed(small.ladder.units, limit, text(:duration, small, tried))
+        == small.round(tried)
+    }
+  }
+}
+
+test "with no decimals, a label is as it is with one part" (sample: SmallStyle) {
+  one_part = Style { ..sample.style(), parts: 1 }
+  for value in 0..130 {
+    expected = text(:duration, one_part, value)
+    expect text(:duration, with_decimals(one_part, :decimals(0)), value) == expected
+    expect text(:duration, with_decimals(one_part, :digits(1)), value) == expected
   }
 }

@@ -51,3 +51,7 @@ static Text legacy_words(Kind kind, PartList parts) {
   if (friendly_words(converted, parts.size, words, room) != 0) abort();
   return stet_string(words);
 }
+
+static Text legacy_plural(Kind kind, Unit unit) {
+  return stet_string(find_unit(kind, unit.name)->plural);
+}

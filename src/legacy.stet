@@ -22,4 +22,7 @@ pub port Legacy {
 
   // Puts parts into words, with no rounding. Their units need names that `units` gives.
   words(kind: Kind, parts: [Part]) readonly -> Text
+
+  // Returns the word for any count of the unit but 1. It needs a name that `units` gives.
+  plural(kind: Kind, unit: Unit) readonly -> Text
 }

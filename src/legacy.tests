@@ -27,6 +27,7 @@ test "each unit that it lists is one that it labels and has words for" {
   for unit in Legacy.units(kind) {
     expect Legacy.label(kind, unit.size) == "1 {unit.name}"
     expect Legacy.words(kind, [Part { count: 1, unit }]) == "1 {unit.name}"
+    expect Legacy.words(kind, [Part { count: 2, unit }]) == "2 {Legacy.plural(kind, unit)}"
   }
 }
 

@@ -2,6 +2,7 @@
 // ladder can say, and only then is it split into units. So there's never anything left to carry.
 part rounding_proofs
 
+import ./decimals { DecimalLimit, Thousandths }
 import ./ladder { Ladder }
 import ./legacy { Unit, Value }
 
@@ -21,16 +22,29 @@ pub fn Direction.goes_up(self, rest: i128, step: i128) -> Bool {
 // How many units a label may span, counting down from the largest that it has.
 pub type PartLimit = Int where it >= 1
 
-pub data Style { ladder: Ladder, parts: PartLimit, direction: Direction }
+pub data Style {
+  ladder: Ladder,
+  parts: PartLimit,
+  direction: Direction,
+  decimal_limit: DecimalLimit? = none,
+} where decimal_limit is none or parts == 1
 
-// What a label stands for. Rounding up can take it past the largest Int.
+// Returns the amount that the value's label stands for.
+pub fn Style.round(self, value: Value) -> Thousandths {
+  match @decimal_limit {
+    some(limit) => decimals.round(@ladder, limit, @direction, value)
+    none => @round_to_parts(value) * 1000
+  }
+}
+
+// What a label of whole counts stands for. Rounding up can take it past the largest Int.
 pub type Amount = i128
 
 // This stands in for the unit above the top of the ladder. No amount reaches it.
 const out_of_reach: Amount = 1 << 64
 
-// Returns the amount that the value's label stands for.
-pub fn Style.round(self, value: Value) -> Amount {
+// Rounds to a whole number of each unit.
+pub fn Style.round_to_parts(self, value: Value) -> Amount {
   claim result == rounded(self, value)
   claim result >= 0 and can_say(self, @ladder.units, 0, result) by {
     rest_can_be_said(self, @ladder.units, 0, value, out_of_reach)

@@ -1,4 +1,4 @@
-// What's proved of `Style.round`. None of this is built.
+// What's proved of `Style.round_to_parts`. None of this is built.
 part of rounding
 
 // **A larger value never gets a smaller amount.**
@@ -13,7 +13,7 @@ pub proof fn larger_is_never_less(style: Style, smaller: Value, larger: Value) {
 // are equally near, it's the larger.
 pub proof fn nothing_is_closer(style: Style, value: Value, other: Int) {
   require other >= 0 and can_say(style, style.ladder.units, 0, other)
-  claim is_as_good(style.direction, value, style.round(value), other)
+  claim is_as_good(style.direction, value, style.round_to_parts(value), other)
 
   rest_is_closest(style, style.ladder.units, 0, value, out_of_reach, other)
 }
@@ -38,7 +38,7 @@ spec fn is_as_good(direction: Direction, value: Int, chosen: Int, other: Int) ->
 
 spec fn distance(a: Int, b: Int) -> Int { max(a - b, b - a) }
 
-// `Style.round`'s loop as a recursion, so that the lemmas can follow it unit by unit.
+// `Style.round_to_parts`'s loop as a recursion, so that the lemmas can follow it unit by unit.
 pub spec fn rounded(style: Style, value: Int) -> Int {
   rounded_rest(style, style.ladder.units, 0, value, out_of_reach)
 }

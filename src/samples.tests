@@ -8,6 +8,10 @@ pub fn style(kind: Kind, units: Str, parts: PartLimit, direction: Direction = :n
   Style { ladder: Ladder.parse(units, Legacy.units(kind)), parts, direction }
 }
 
+pub fn with_decimals(plain: Style, limit: DecimalLimit) -> Style {
+  Style { ..plain, parts: 1, decimal_limit: limit }
+}
+
 pub const all_durations = "second,minute,hour,day,week,year"
 
 pub const all_limits: List<DecimalLimit> = [
