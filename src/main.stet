@@ -2,7 +2,7 @@
 // friendly label KIND VALUE... [STYLE]
 // friendly old KIND VALUE...
 //
-// STYLE is [--ladder UNITS] [--parts N] [--round DIRECTION].
+// STYLE is [--ladder UNITS] [--parts N] [--decimals N | --digits N] [--round DIRECTION].
 
 // **Every command ends, and no input crashes it,** as long as the old module answers.
 must only panic explicitly
@@ -11,6 +11,7 @@ must terminate
 import cli
 import io
 import system
+import ./decimals { DecimalLimit, Decimals, Digits }
 import ./labels
 import ./ladder { Ladder }
 import ./legacy { Kind, Legacy, Value }
@@ -35,14 +36,25 @@ data RangeOptions {
 data StyleOptions {
   ladder: Text?,  // the units, smallest first, as in B,KB=1000,MB=1000KB (default: the old ones)
   parts: PartLimit?,  // how many units a label may span (default: 1 for a size, 2 for a duration)
+  decimals: Decimals?,  // use one part, whose count may have up to N decimals, as in 1.5 GB
+  digits: Digits?,  // use one part, whose count may have the decimals that fit in N digits in all
   direction: Direction = :nearest,  // which way to round
 }
+  where decimals is none or digits is none or (parts else 1) == 1,
+    "--decimals and --digits can't be used together, or with --parts above 1",
+    decimals is none or digits is none, "--decimals can't be used with --digits",
+    decimals is none or (parts else 1) == 1, "--decimals can't be used with --parts above 1",
+    digits is none or (parts else 1) == 1, "--digits can't be used with --parts above 1"
 
 Command is cli.Cli
 RangeOptions is cli.Cli { first as "--from VALUE", last as "--to VALUE" }
 
 StyleOptions is cli.Cli {
-  ladder as "--ladder UNITS", parts as "--parts N", direction as "--round"
+  ladder as "--ladder UNITS",
+  parts as "--parts N",
+  decimals as "--decimals N",
+  digits as "--digits N",
+  direction as "--round"
 }
 
 // The old module shows this many.
@@ -51,9 +63,17 @@ table default_parts(kind: Kind) -> PartLimit {
   :duration => 2
 }
 
+fn StyleOptions.decimal_limit(self) -> DecimalLimit? {
+  if @decimals is some(most) { return :decimals(most) }
+  :digits(try @digits)
+}
+
 fn StyleOptions.style(self, kind: Kind) -> Style {
-  claim if succeeds {
-    result.direction == @direction and result.parts == (@parts else default_parts(kind))
+  claim if succeeds { result.direction == @direction }
+  claim if succeeds and @decimals is some(most) { result.decimal_limit == :decimals(most) }
+  claim if succeeds and @digits is some(most) { result.decimal_limit == :digits(most) }
+  claim if succeeds and @decimals is none and @digits is none {
+    result.decimal_limit is none and result.parts == (@parts else default_parts(kind))
   }
 
   claim if succeeds {
@@ -66,10 +86,12 @@ fn StyleOptions.style(self, kind: Kind) -> Style {
   }
 
   known = Legacy.units(kind)
+  decimal_limit = @decimal_limit()
   Style {
     ladder: if @ladder is some(text) { Ladder.parse(text, known) } else { Ladder.of(known) },
-    parts: @parts else default_parts(kind),
+    parts: if decimal_limit is none { @parts else default_parts(kind) } else { 1 },
     direction: @direction,
+    decimal_limit,
   }
 }
 

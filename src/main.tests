@@ -93,6 +93,101 @@ test "a ladder is taken if each unit after a resized one has a size" with scenar
   })
 }
 
+test "--decimals allows so many decimals, and carries to a whole larger unit" with scenarios {
+  with_tool(() => {
+    expect run_command("label size 0 512 1024 1280 1048524 1048525 1600000000 --decimals 1")
+      == printed(["0 B", "512 B", "1 KB", "1.3 KB", "1023.9 KB", "1 MB", "1.5 GB"])
+    expect run_command("label duration 3600 3779 3780 5400 7199 31523039 31523040 --decimals 1")
+      == printed(["1 hour", "1 hour", "1.1 hours", "1.5 hours", "2 hours", "52.1 weeks", "1 year"])
+    expect run_command("label duration 5400 --decimals 0") == printed(["2 hours"])
+
+    values = "2 9223372036854775805 9223372036854775807"
+    expect run_command("label size {values} --decimals 3 --ladder KB=3 --round down")
+      == printed(["0.666 KB", "3074457345618258601.666 KB", "3074457345618258602.333 KB"])
+  })
+}
+
+test "--digits allows the decimals that fit, and any whole count" with scenarios {
+  with_tool(() => {
+    sizes = "1005 1050 9994 9995 15349 153500 999499 999500 1234500000000"
+    expect run_command("label size {sizes} --digits 3 --ladder B,KB=1000,MB=1000KB,GB=1000MB")
+      == printed([
+        "1.01 KB", "1.05 KB", "9.99 KB", "10 KB", "15.3 KB", "154 KB", "999 KB", "1 MB", "1235 GB",
+      ])
+
+    options = "--digits 2 --ladder minute,hour --round up --parts 1"
+    expect run_command("label duration 0 1 30 55 595 601 3541 {options}") == printed([
+      "0 minutes", "0.1 minutes", "0.5 minutes", "1 minute", "10 minutes", "11 minutes", "1 hour",
+    ])
+  })
+}
+
+test "options that clash are refused, and each is named" with scenarios {
+  with_tool(() => {
+    for (command, message) in [
+      (
+        "label duration 5400 --decimals 1 --parts 2",
+        "--decimals can't be used with --parts above 1",
+      ),
+      ("diff size --to 9 --decimals 0 --parts 2", "--decimals can't be used with --parts above 1"),
+      ("label size 1 --parts 3 --digits 1", "--digits can't be used with --parts above 1"),
+      ("diff size --to 2000 --decimals 1 --digits 3", "--decimals can't be used with --digits"),
+      (
+        "label size 1 --decimals 1 --digits 3 --parts 2",
+        "--decimals and --digits can't be used together, or with --parts above 1",
+      ),
+    ] {
+      expect run_command(command)
+        == CommandResult { exit_code: 2, stderr: "friendly: {message} (see --help)\n" }
+    }
+  })
+}
+
+test "a bad number of decimals or digits is refused, and old takes neither" with scenarios {
+  with_tool(() => {
+    for (command, option, numbers) in [
+      ("label size 1", "--decimals", "-1 4 1.5 one 9223372036854775808"),
+      ("diff size --to 1", "--digits", "-1 0 5 2.0 two"),
+      ("old size 1", "--decimals", "1"),
+      ("old size 1", "--digits", "1"),
+    ] {
+      for number in numbers.words() {
+        result = run_command("{command} {option} {number}")
+        expect result.exit_code == 2 and result.stdout == "" and result.stderr.contains(option)
+      }
+    }
+  })
+}
+
+test "the help describes decimals and digits" with scenarios {
+  with_tool(() => {
+    for command in ["label", "diff"] {
+      help = run_command("{command} --help").stdout
+      expect help.contains("--decimals N") and help.contains("--digits N")
+    }
+  })
+}
+
+test "diff counts decimals in a label's width, and skips a label that stays" with scenarios {
+  with_tool(() => {
+    expect run_command("diff size --from 1048000 --to 1200000 --decimals 1") == printed([
+      "1048000..1048012: 1023 KB -> 1023.4 KB (continues below the range)",
+      "1048013..1048063: 1023 KB -> 1023.5 KB",
+      "1048064..1048115: 1024 KB -> 1023.5 KB",
+      "1048116..1048217: 1024 KB -> 1023.6 KB",
+      "1048218..1048319: 1024 KB -> 1023.7 KB",
+      "1048320..1048422: 1024 KB -> 1023.8 KB",
+      "1048423..1048524: 1024 KB -> 1023.9 KB",
+      "1048525..1048575: 1024 KB -> 1 MB",
+      "1101005..1200000: 1 MB -> 1.1 MB (continues above the range)",
+      "spans: 9",
+      "values that change: 99572 of 152001",
+      `widest old label: 7 characters, "1023 KB", first at 1048000`,
+      `widest new label: 9 characters, "1023.4 KB", first at 1048000`,
+    ])
+  })
+}
+
 test "diff lists the spans that change, and the widest labels" with scenarios {
   with_tool(() => {
     expect run_command("diff size --to 2000000000") == printed([
