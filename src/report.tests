@@ -1,7 +1,8 @@
 import system { FakeStdout }
+import ./decimals { DecimalLimit }
 import ./legacy { Legacy }
 import ./labels
-import ./samples { SmallStyle, style }
+import ./samples { SmallStyle, style, with_decimals }
 
 with Stdout, Console = FakeStdout.new()
 
@@ -48,8 +49,7 @@ fn widest_line(first: Int, all: [Text]) -> Text {
   "{width} characters, \"{all[at]}\", first at {first + at}"
 }
 
-test "the report agrees with labeling every value" (sample: SmallStyle, first: u16, more: u8) {
-  small = sample.style()
+fn expect_true_report(small: Style, first: u16, more: u8) {
   count = Int(more) + 1
   olds = List.filled_by(count, at => Legacy.label(:duration, first + at))
   news = List.filled_by(count, at => labels.text(:duration, small, first + at))
@@ -67,4 +67,12 @@ test "the report agrees with labeling every value" (sample: SmallStyle, first: u
   expect lines[span_count + 1] == "values that change: {changes.size} of {count}"
   expect lines[span_count + 2] == "widest old label: {widest_line(first, olds)}"
   expect lines[span_count + 3] == "widest new label: {widest_line(first, news)}"
+}
+
+test "the report agrees with labeling every value" (sample: SmallStyle, first: u16, more: u8) {
+  expect_true_report(sample.style(), first, more)
+}
+
+test "it does so with decimals" (sample: SmallStyle, limit: DecimalLimit, first: u16, more: u8) {
+  expect_true_report(with_decimals(sample.style(), limit), first, more)
 }

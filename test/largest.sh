@@ -22,3 +22,13 @@ grep -qx 'spans: 1080' report
 
 "$PROGRAM" diff duration --from 9223372036000000000 --to $largest > report
 grep -q ': 292471208676 years 52 weeks -> 292471208677 years$' report
+
+# With three digits, each of the six units above a byte has up to 2,724 labels.
+"$PROGRAM" diff size --to $largest --digits 3 > report
+grep -qx 'widest new label: 7 characters, "1.01 KB", first at 1030' report
+grep -q '\.\.9217607429331741573: 8 EB -> 7\.99 EB$' report
+
+# Here each of the last values has a label of its own.
+"$PROGRAM" diff size --from $((largest - 999)) --to $largest --decimals 3 --ladder KB=3 > report
+grep -qx 'spans: 1000' report
+grep -qx "$largest..$largest: 8 EB -> 3074457345618258602.333 KB" report
