@@ -1,8 +1,10 @@
 // Labels of one part whose count may have decimals, such as 1.5 GB. As with whole counts, the value
 // is rounded to an amount first, and only then given a unit.
+part decimals_proofs
+
 import ./ladder { Ladder }
 import ./legacy { Unit, Value }
-import ./rounding { Direction }
+import ./rounding { Direction, is_as_good }
 
 pub type Decimals = Int where 0 <= it <= 3
 pub type Digits = Int where 1 <= it <= 4
@@ -21,17 +23,50 @@ pub fn round(
   direction: Direction,
   value: Value,
 ) -> Thousandths {
+  claim result >= 0 and can_say(ladder, limit, result) and has_whole_that_fits(ladder, result)
+
+  // **No label that's allowed is closer,** in the chosen direction.
+  claim every other: Thousandths {
+    if can_say(ladder, limit, other) { is_as_good(direction, value * 1000, result, other) }
+  }
+
   exact = in_thousandths(value)
   at = unit_position(ladder, exact)
   size = ladder.units[at].size
   count = exact / size
   step = limit.step(count / 1000)
-  below = count / step * step * size
-  var above = below + i128(step) * size
+  low = count / step * step
+  high = low + step
+  below = low * size
+  var above = high * size
 
   // A larger unit can end the step early, as a year comes before 52.2 weeks.
   if at > 0 {
     above = min(above, in_thousandths(ladder.units[at - 1].size))
+  }
+
+  prove low / 1000 == count / 1000 and high <= count / 1000 * 1000 + 1000 by { cases step }
+  prove limit.allows(low) and limit.allows(high) by { cases step }
+  prove every between in low + 1..high { not limit.allows(between) } by { cases step }
+  prove below <= exact < above and is_position(ladder.units, at, below)
+  prove can_say(ladder, limit, below) and has_whole_that_fits(ladder, below) by {
+    count_can_be_said(ladder, limit, at, low)
+  }
+
+  prove if below < exact {
+    can_say(ladder, limit, above) and has_whole_that_fits(ladder, above)
+  } by {
+    if is_position(ladder.units, at, above) {
+      count_can_be_said(ladder, limit, at, high)
+    } else {
+      count_can_be_said(ladder, limit, at - 1, 1000)
+    }
+  }
+
+  prove every other: Thousandths {
+    if can_say(ladder, limit, other) { other <= below or other >= above }
+  } by {
+    none_between(ladder, limit, at, low, high, other)
   }
 
   if direction.goes_up(exact - below, above - below) { above } else { below }
@@ -43,6 +78,13 @@ type Fraction = Int where 0 <= it < 1000
 
 // Takes an amount that `round` returned.
 pub fn Quantity.of(amount: Thousandths, ladder: Ladder) -> Quantity {
+  proved require amount >= 0 and has_whole_that_fits(ladder, amount)
+  claim every limit: DecimalLimit {
+    if can_say(ladder, limit, amount) {
+      result.amount() == amount and is_allowed(ladder, limit, result.unit, result.count())
+    }
+  }
+
   unit = ladder.units[unit_position(ladder, amount)]
   count = amount / unit.size
   Quantity { whole: Int(count / 1000), thousandths: Int(count % 1000), unit }
@@ -50,6 +92,15 @@ pub fn Quantity.of(amount: Thousandths, ladder: Ladder) -> Quantity {
 
 // Writes a count that isn't whole, with no zeros at its end.
 pub fn Quantity.count_text(self) -> Text {
+  // **The number as it's printed is the count,** with just the decimals that it needs.
+  claim if @thousandths > 0 {
+    result.cut('.') is (before, some(after))
+      and before == decimal(@whole)
+      and after.size == decimals_in(@count())
+      and after.parse_digits(10) is some(number)
+      and number * 10.power(3 - after.size) == @thousandths
+  }
+
   if @thousandths % 100 == 0 { return "{@whole}.{@thousandths / 100}" }
   if @thousandths % 10 == 0 { return "{@whole}.{(@thousandths / 10).zero_pad(2)}" }
   "{@whole}.{@thousandths.zero_pad(3)}"
@@ -59,11 +110,20 @@ fn in_thousandths(value: Value) -> Thousandths { i128(value) * 1000 }
 
 // Finds the largest unit that the amount reaches, or else the smallest.
 fn unit_position(ladder: Ladder, amount: Thousandths) -> Size {
+  claim is_position(ladder.units, result, amount)
+
   ladder.units.find_where(unit => in_thousandths(unit.size) <= amount) else (ladder.units.size - 1)
 }
 
 // Returns how many thousandths apart the counts are that have `whole` before the point.
 fn DecimalLimit.step(self, whole: i128) -> Int {
+  claim result is 1 | 10 | 100 | 1000
+  claim every count: Thousandths {
+    if count >= 0 and count / 1000 == whole { @allows(count) == (count % result == 0) }
+  } by {
+    digits_in_whole(whole)
+  }
+
   places = match self {
     :decimals(most) => most
     :digits(most) if whole < 10 => most - 1

@@ -1,19 +1,21 @@
 // The new labels: the new rounding, in the old module's words.
 import ./answers { Answers }
-import ./decimals { Quantity }
+import ./decimals { Quantity, is_allowed }
 import ./ladder { descends }
 import ./legacy { Kind, Legacy, Part, Unit, Value }
 import ./rounding { Amount, Style, can_say }
 
-// A label, before it's put into words. The old module only takes whole counts.
-type Label = whole(List<Part>) | fractional(Quantity)
-
 pub fn text(kind: Kind, style: Style, value: Value) -> Text {
   // **The words are the old module's,** for just these counts and units.
-  claim match label(style, value) {
-    :whole(counted) => Legacy.words(kind, counted) returned result
-    :fractional(quantity) => any Legacy.plural(asked, unit) returned word {
-      asked == kind and unit == quantity.unit and result == with_word(quantity, word)
+  claim if style.decimal_limit is none {
+    Legacy.words(kind, parts(style, value)) returned result
+  } else if quantity(style, value).thousandths == 0 {
+    Legacy.words(kind, whole_part(quantity(style, value))) returned result
+  } else {
+    any Legacy.plural(asked, unit) returned word {
+      asked == kind
+        and unit == quantity(style, value).unit
+        and result == with_word(quantity(style, value), word)
     }
   }
 
@@ -21,21 +23,25 @@ pub fn text(kind: Kind, style: Style, value: Value) -> Text {
     if answers.were_given(kind) { result == new_label(answers, style, value) }
   }
 
-  match label(style, value) {
-    :whole(counted) => Legacy.words(kind, counted)
-    :fractional(quantity) => with_word(quantity, Legacy.plural(kind, quantity.unit))
-  }
+  if style.decimal_limit is none { return Legacy.words(kind, parts(style, value)) }
+  said = quantity(style, value)
+  if said.thousandths == 0 { return Legacy.words(kind, whole_part(said)) }
+
+  // The old module only takes whole counts, so here it supplies just the word.
+  with_word(said, Legacy.plural(kind, said.unit))
 }
 
-fn with_word(quantity: Quantity, word: Str) -> Text { "{quantity.count_text()} {word}" }
+fn whole_part(said: Quantity) -> List<Part> { [Part { count: said.whole, unit: said.unit }] }
+
+fn with_word(said: Quantity, word: Str) -> Text { "{said.count_text()} {word}" }
 
 // What `text` would return, whether or not it's called.
 pub spec fn new_label(answers: Answers, style: Style, value: Value) -> Text {
   opaque
-  match label(style, value) {
-    :whole(counted) => answers.words_for(counted)
-    :fractional(quantity) => with_word(quantity, answers.plural(quantity.unit))
-  }
+  if style.decimal_limit is none { return answers.words_for(parts(style, value)) }
+  said = quantity(style, value)
+  if said.thousandths == 0 { return answers.words_for(whole_part(said)) }
+  with_word(said, answers.plural(said.unit))
 }
 
 pub spec fn changes(answers: Answers, style: Style, value: Value) -> Bool {
@@ -53,14 +59,23 @@ pub spec fn words_tell_apart(answers: Answers, style: Style) -> Bool {
 // **A larger value never gets a label that stands for a smaller amount.**
 pub proof fn larger_never_reads_smaller(style: Style, smaller: Value, larger: Value) {
   require smaller <= larger
-  claim label(style, smaller).amount() <= label(style, larger).amount()
+  claim if style.decimal_limit is none {
+    stands_for(parts(style, smaller)) <= stands_for(parts(style, larger))
+  } else {
+    quantity(style, smaller).amount() <= quantity(style, larger).amount()
+  }
 
   rounding.larger_is_never_less(style, smaller, larger)
 }
 
 // **Values of one amount have one label,** and no other value has it.
 pub proof fn one_label_for_each_amount(style: Style, a: Value, b: Value) {
-  claim (label(style, a) == label(style, b)) == (style.round(a) == style.round(b))
+  claim (style.round(a) == style.round(b))
+    == if style.decimal_limit is none {
+      parts(style, a) == parts(style, b)
+    } else {
+      quantity(style, a) == quantity(style, b)
+    }
 }
 
 // So where two values have one amount, all that lie between them have one label.
@@ -75,21 +90,17 @@ pub proof fn one_label_between(answers: Answers, style: Style, first: Value, las
   }
 }
 
-fn label(style: Style, value: Value) -> Label {
+// The one part of a label that may have decimals.
+fn quantity(style: Style, value: Value) -> Quantity {
+  proved require style.decimal_limit is not none
   claim result.amount() == style.round(value)
 
-  if style.decimal_limit is none { return :whole(parts(style, value)) }
-  quantity = Quantity.of(style.round(value), style.ladder)
-  if quantity.thousandths > 0 { return :fractional(quantity) }
-  :whole([Part { count: quantity.whole, unit: quantity.unit }])
-}
-
-// What it stands for, in thousandths.
-spec fn Label.amount(self) -> Int {
-  match self {
-    :whole(counted) => stands_for(counted) * 1000
-    :fractional(quantity) => (quantity.whole * 1000 + quantity.thousandths) * quantity.unit.size
+  // **It has no more decimals than were asked for, and a whole larger unit moves to that unit.**
+  claim if style.decimal_limit is some(limit) {
+    is_allowed(style.ladder, limit, result.unit, result.count())
   }
+
+  Quantity.of(style.round(value), style.ladder)
 }
 
 // As in the old labels, a unit with a count of 0 is left out, unless there's nothing else to show.

@@ -6,7 +6,10 @@ pub proof fn larger_is_never_less(style: Style, smaller: Value, larger: Value) {
   require smaller <= larger
   claim style.round(smaller) <= style.round(larger)
 
-  rest_keeps_order(style, style.ladder.units, 0, smaller, larger, out_of_reach)
+  match style.decimal_limit {
+    some(limit) => decimals.keeps_order(style.ladder, limit, style.direction, smaller, larger)
+    none => rest_keeps_order(style, style.ladder.units, 0, smaller, larger, out_of_reach)
+  }
 }
 
 // **The amount is the closest that the ladder can say,** in the chosen direction. Between two that
@@ -27,7 +30,7 @@ pub spec fn can_say(style: Style, units: [Unit], shown: Int, amount: Int) -> Boo
   can_say(style, units[1..], if is_counted { shown + 1 } else { 0 }, amount % units[0].size)
 }
 
-spec fn is_as_good(direction: Direction, value: Int, chosen: Int, other: Int) -> Bool {
+pub spec fn is_as_good(direction: Direction, value: Int, chosen: Int, other: Int) -> Bool {
   match direction {
     :down => chosen <= value and not chosen < other <= value
     :up => chosen >= value and not value <= other < chosen

@@ -1,0 +1,120 @@
+// What a label with decimals can say, and what's proved of `round`. None of this is built. Counts
+// and amounts are all in thousandths.
+part of decimals
+
+pub spec fn Quantity.count(self) -> Int { @whole * 1000 + @thousandths }
+
+pub spec fn Quantity.amount(self) -> Int { @count() * @unit.size }
+
+// Whether a label may have this count of this unit. The count is at least 1, except in the smallest
+// unit, and comes to less than one of any larger unit.
+pub spec fn is_allowed(ladder: Ladder, limit: DecimalLimit, unit: Unit, count: Int) -> Bool {
+  ladder.units.has(unit) and count >= 0 and limit.allows(count) and every other in ladder.units {
+    (other.size >= unit.size or count >= 1000)
+      and (other.size <= unit.size or count * unit.size < 1000 * other.size)
+  }
+}
+
+// This goes by the digits that would be printed, and not by `step`.
+spec fn DecimalLimit.allows(self, count: Int) -> Bool {
+  match self {
+    :decimals(most) => decimals_in(count) <= most
+    :digits(most) =>
+      decimals_in(count) == 0 or decimal(count / 1000).size + decimals_in(count) <= most
+  }
+}
+
+// Zeros at the end aren't counted.
+pub spec fn decimals_in(count: Int) -> Int {
+  if count % 1000 == 0 { 0 } else if count % 100 == 0 { 1 } else if count % 10 == 0 { 2 } else { 3 }
+}
+
+// Whether some label that's allowed stands for the amount.
+pub spec fn can_say(ladder: Ladder, limit: DecimalLimit, amount: Int) -> Bool {
+  any unit in ladder.units {
+    amount % unit.size == 0 and is_allowed(ladder, limit, unit, amount / unit.size)
+  }
+}
+
+// Whether the part of its count that's before the point fits in an Int.
+pub spec fn has_whole_that_fits(ladder: Ladder, amount: Int) -> Bool {
+  every at in 0..ladder.units.size {
+    if is_position(ladder.units, at, amount) {
+      amount / ladder.units[at].size / 1000 <= Int.max_value()
+    }
+  }
+}
+
+// **A larger value never gets a smaller amount.**
+pub proof fn keeps_order(
+  ladder: Ladder,
+  limit: DecimalLimit,
+  direction: Direction,
+  smaller: Value,
+  larger: Value,
+) {
+  require smaller <= larger
+  claim round(ladder, limit, direction, smaller) <= round(ladder, limit, direction, larger)
+}
+
+spec fn is_position(units: [Unit], at: Int, amount: Int) -> Bool {
+  0 <= at < units.size
+    and (at == units.size - 1 or units[at].size * 1000 <= amount)
+    and (at == 0 or amount < units[at - 1].size * 1000)
+}
+
+proof fn digits_in_whole(whole: Int) {
+  claim if whole >= 0 {
+    decimal(whole).size >= 1
+      and (decimal(whole).size <= 1) == (whole < 10)
+      and (decimal(whole).size <= 2) == (whole < 100)
+      and (decimal(whole).size <= 3) == (whole < 1000)
+  }
+}
+
+// A count that the limit allows can be said, if its amount belongs to its unit.
+proof fn count_can_be_said(ladder: Ladder, limit: DecimalLimit, at: Size, count: Int) {
+  require at < ladder.units.size and count >= 0 and limit.allows(count)
+
+  spec unit = ladder.units[at]
+
+  require is_position(ladder.units, at, count * unit.size)
+
+  claim can_say(ladder, limit, count * unit.size)
+  claim if count / 1000 <= Int.max_value() { has_whole_that_fits(ladder, count * unit.size) }
+
+  division_is_unique(count * unit.size, unit.size, count, 0)
+  prove is_allowed(ladder, limit, unit, count)
+}
+
+// No label lies between two counts that are next to each other, short of the next larger unit.
+proof fn none_between(
+  ladder: Ladder,
+  limit: DecimalLimit,
+  at: Size,
+  low: Int,
+  high: Int,
+  other: Int,
+) {
+  require at < ladder.units.size and can_say(ladder, limit, other)
+
+  spec size = ladder.units[at].size
+
+  require low >= 0 and is_position(ladder.units, at, low * size)
+  require every count in low + 1..high { not limit.allows(count) }
+
+  claim other <= low * size or other >= high * size or not is_position(ladder.units, at, other)
+
+  prove every unit in ladder.units {
+    if other % unit.size == 0
+        and is_allowed(ladder, limit, unit, other / unit.size)
+        and is_position(ladder.units, at, other) {
+      unit.size == size
+    }
+  }
+
+  if is_position(ladder.units, at, other) {
+    prove other % size == 0 and limit.allows(other / size)
+    prove other / size <= low or other / size >= high
+  }
+}
