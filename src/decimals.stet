@@ -4,7 +4,7 @@ part decimals_proofs
 
 import ./ladder { Ladder }
 import ./legacy { Unit, Value }
-import ./rounding { Direction, is_as_good }
+import ./rounding { Direction, distance, is_as_good }
 
 pub type Decimals = Int where 0 <= it <= 3
 pub type Digits = Int where 1 <= it <= 4
@@ -28,6 +28,11 @@ pub fn round(
   // **No label that's allowed is closer,** in the chosen direction.
   claim every other: Thousandths {
     if can_say(ladder, limit, other) { is_as_good(direction, value * 1000, result, other) }
+  }
+
+  // Whatever is allowed, no reader is misled: with two decimals, a label is less than 1% off.
+  claim if limit is :decimals(most) and ladder.units.any(unit => unit.size <= value) {
+    distance(value * 1000, result) * 10.power(most) < value * 1000
   }
 
   exact = in_thousandths(value)

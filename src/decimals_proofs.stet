@@ -57,6 +57,26 @@ pub proof fn keeps_order(
   claim round(ladder, limit, direction, smaller) <= round(ladder, limit, direction, larger)
 }
 
+// **More decimals, or more digits, never move a label further from its value.**
+pub proof fn more_is_never_further(
+  ladder: Ladder,
+  fewer: DecimalLimit,
+  more: DecimalLimit,
+  direction: Direction,
+  value: Value,
+) {
+  require match (fewer, more) {
+    (:decimals(a), :decimals(b)) => a <= b
+    (:digits(a), :digits(b)) => a <= b
+    else => false
+  }
+
+  claim distance(value * 1000, round(ladder, more, direction, value))
+    <= distance(value * 1000, round(ladder, fewer, direction, value))
+
+  prove can_say(ladder, more, round(ladder, fewer, direction, value))
+}
+
 spec fn is_position(units: [Unit], at: Int, amount: Int) -> Bool {
   0 <= at < units.size
     and (at == units.size - 1 or units[at].size * 1000 <= amount)

@@ -3,7 +3,7 @@ import ./answers { Answers }
 import ./decimals { Quantity, is_allowed }
 import ./ladder { descends }
 import ./legacy { Kind, Legacy, Part, Unit, Value }
-import ./rounding { Amount, Style, can_say }
+import ./rounding { Amount, Style, can_say, is_as_good }
 
 pub fn text(kind: Kind, style: Style, value: Value) -> Text {
   // **The words are the old module's,** for just these counts and units.
@@ -66,6 +66,18 @@ pub proof fn larger_never_reads_smaller(style: Style, smaller: Value, larger: Va
   }
 
   rounding.larger_is_never_less(style, smaller, larger)
+}
+
+// **With decimals, no label that's allowed is closer,** in the chosen direction.
+pub proof fn no_allowed_label_is_closer(style: Style, value: Value, other: Quantity) {
+  require style.decimal_limit is some(limit)
+    and is_allowed(style.ladder, limit, other.unit, other.count())
+  claim is_as_good(style.direction, value * 1000, quantity(style, value).amount(), other.amount())
+
+  if style.decimal_limit is some(limit) {
+    division_is_unique(other.amount(), other.unit.size, other.count(), 0)
+    prove decimals.can_say(style.ladder, limit, other.amount())
+  }
 }
 
 // **Values of one amount have one label,** and no other value has it.

@@ -39,7 +39,7 @@ pub spec fn is_as_good(direction: Direction, value: Int, chosen: Int, other: Int
   }
 }
 
-spec fn distance(a: Int, b: Int) -> Int { max(a - b, b - a) }
+pub spec fn distance(a: Int, b: Int) -> Int { max(a - b, b - a) }
 
 // `Style.round_to_parts`'s loop as a recursion, so that the lemmas can follow it unit by unit.
 pub spec fn rounded(style: Style, value: Int) -> Int {
