@@ -38,7 +38,7 @@ pub fn round(
   exact = in_thousandths(value)
   at = unit_position(ladder, exact)
   size = ladder.units[at].size
-  count = exact / size
+  count = exact / size  // This is in thousandths, as are `low` and `high`.
   step = limit.step(count / 1000)
   low = count / step * step
   high = low + step
@@ -50,9 +50,10 @@ pub fn round(
     above = min(above, in_thousandths(ladder.units[at - 1].size))
   }
 
-  prove low / 1000 == count / 1000 and high <= count / 1000 * 1000 + 1000 by { cases step }
-  prove limit.allows(low) and limit.allows(high) by { cases step }
-  prove every between in low + 1..high { not limit.allows(between) } by { cases step }
+  // Labels can say the amounts on each side of the value, and none that lies between them.
+  prove low / 1000 == count / 1000 and high <= count / 1000 * 1000 + 1000
+  prove limit.allows(low) and limit.allows(high)
+  prove every between in low + 1..high { not limit.allows(between) }
   prove below <= exact < above and is_position(ladder.units, at, below)
   prove can_say(ladder, limit, below) and has_whole_that_fits(ladder, below) by {
     count_can_be_said(ladder, limit, at, low)
@@ -61,6 +62,7 @@ pub fn round(
   prove if below < exact {
     can_say(ladder, limit, above) and has_whole_that_fits(ladder, above)
   } by {
+    // It's either the next count of this unit, or 1 of the next unit.
     if is_position(ladder.units, at, above) {
       count_can_be_said(ladder, limit, at, high)
     } else {
@@ -125,8 +127,6 @@ fn DecimalLimit.step(self, whole: i128) -> Int {
   claim result is 1 | 10 | 100 | 1000
   claim every count: Thousandths {
     if count >= 0 and count / 1000 == whole { @allows(count) == (count % result == 0) }
-  } by {
-    digits_in_whole(whole)
   }
 
   places = match self {

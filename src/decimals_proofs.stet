@@ -83,15 +83,6 @@ spec fn is_position(units: [Unit], at: Int, amount: Int) -> Bool {
     and (at == 0 or amount < units[at - 1].size * 1000)
 }
 
-proof fn digits_in_whole(whole: Int) {
-  claim if whole >= 0 {
-    decimal(whole).size >= 1
-      and (decimal(whole).size <= 1) == (whole < 10)
-      and (decimal(whole).size <= 2) == (whole < 100)
-      and (decimal(whole).size <= 3) == (whole < 1000)
-  }
-}
-
 // A count that the limit allows can be said, if its amount belongs to its unit.
 proof fn count_can_be_said(ladder: Ladder, limit: DecimalLimit, at: Size, count: Int) {
   require at < ladder.units.size and count >= 0 and limit.allows(count)
@@ -102,9 +93,6 @@ proof fn count_can_be_said(ladder: Ladder, limit: DecimalLimit, at: Size, count:
 
   claim can_say(ladder, limit, count * unit.size)
   claim if count / 1000 <= Int.max_value() { has_whole_that_fits(ladder, count * unit.size) }
-
-  division_is_unique(count * unit.size, unit.size, count, 0)
-  prove is_allowed(ladder, limit, unit, count)
 }
 
 // No label lies between two counts that are next to each other, short of the next larger unit.
@@ -124,17 +112,4 @@ proof fn none_between(
   require every count in low + 1..high { not limit.allows(count) }
 
   claim other <= low * size or other >= high * size or not is_position(ladder.units, at, other)
-
-  prove every unit in ladder.units {
-    if other % unit.size == 0
-        and is_allowed(ladder, limit, unit, other / unit.size)
-        and is_position(ladder.units, at, other) {
-      unit.size == size
-    }
-  }
-
-  if is_position(ladder.units, at, other) {
-    prove other % size == 0 and limit.allows(other / size)
-    prove other / size <= low or other / size >= high
-  }
 }

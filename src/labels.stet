@@ -76,7 +76,6 @@ pub proof fn no_allowed_label_is_closer(style: Style, value: Value, other: Quant
 
   if style.decimal_limit is some(limit) {
     division_is_unique(other.amount(), other.unit.size, other.count(), 0)
-    prove decimals.can_say(style.ladder, limit, other.amount())
   }
 }
 
