@@ -31,6 +31,8 @@ of a second, and a thousand years of durations under a second.
 |-|-|-|
 | `--ladder UNITS` | The units, smallest first. A name alone has its old size, and `=` gives it another, as a number or a count of an earlier unit | `B,KB,MB,GB,TB,PB,EB` or `second,minute,hour,day,week,year` |
 | `--parts N` | How many units a label may span, counting down from its largest | 1 for a size, 2 for a duration |
+| `--decimals N` | One part, whose count may have up to N decimals. N is from 0 to 3 | Whole counts |
+| `--digits N` | One part, whose count may have the decimals that fit in N digits in all. N is from 1 to 4 | Whole counts |
 | `--round NAME` | `nearest` (a half goes up), `down` or `up` | `nearest` |
 
     $ out/friendly label size 999499 999500 --ladder B,KB=1000,MB=1000KB
@@ -48,14 +50,43 @@ After `day=8hour` a week could be 5 days or 7, so the command doesn't guess.
 This goes by the size, and not by how it's written: `B,KB=1024,MB`, `hour,day=24hour,week` and
 `B,KB=1000,MB=1048576,GB` are fine. Leaving units out makes no difference, so `KB=1000,GB` is refused.
 
+### Decimals
+    $ out/friendly label duration 5400 7199 --decimals 1
+    1.5 hours
+    2 hours
+    $ out/friendly label size 1047552 1640000000 16400000000 164000000000 --digits 3
+    1023 KB
+    1.53 GB
+    15.3 GB
+    153 GB
+    $ out/friendly diff size --from 1600000000 --to 1700000000 --decimals 1
+    1600000000..1610612735: 1 GB -> 1.5 GB (continues below the range)
+    1610612736..1664299827: 2 GB -> 1.5 GB
+    1664299828..1700000000: 2 GB -> 1.6 GB (continues above the range)
+    spans: 3
+    values that change: 100000001 of 100000001
+    widest old label: 4 characters, "1 GB", first at 1600000000
+    widest new label: 6 characters, "1.5 GB", first at 1600000000
+
+- A label stands for exactly its count times its unit's size. The count is at least 1, except in the
+  ladder's smallest unit, and comes to less than one of the next unit. So `1023.9 KB` is followed by
+  `1 MB`. Of those amounts, a value gets the closest in the direction of `--round`.
+- With `--digits`, a 0 before the point is a digit, and a whole count is allowed however long it is.
+- Zeros at the end of the decimals are dropped, and so is a point with nothing after it. A count
+  that isn't whole takes the old module's plural, as in `0.5 minutes`.
+- The two options can't be used together, or with `--parts` above 1.
+
+Each decimal gives `diff` ten times the labels to list. Every size there is takes about a second with
+one decimal, and two minutes with three, which make five million spans.
+
+### Exit codes
 It exits with 0 whether or not anything changes, with 1 if a span fails its check, and with 2 for a
 wrong command line or a missing part of out/. If its output can't be written, as on a full disk, it
 stops at once with 101, or quietly with 141 after `| head`. It also exits with 101 if the old module
 crashes as it answers.
 
 ## What's proved
-**Labels.** For every ladder, option and value, of the counts and units that are handed to the old
-module to be put into words:
+**Labels.** For every ladder, option and value, of the counts and units that are put into words:
 - A larger value never gets a label that stands for a smaller amount.
 - Rounding up to a whole larger unit moves to that unit. No part of a label, even with the parts
   after it, adds up to a larger unit of the ladder.
@@ -66,7 +97,16 @@ module to be put into words:
 - Two values have the same counts and units exactly when they round to the same amount, and working
   those out never overflows.
 
-The new label's text is just what the old module returns for those counts and units.
+With whole counts, the label's text is just what the old module returns for those counts and units.
+
+**Decimals.** All of that holds with `--decimals` or `--digits`, where the ladder can say just the
+labels that are described above. Also:
+- A count has no more decimals than its option allows, and is below 1 only in the smallest unit.
+- A count that isn't whole is printed exactly, with a digit before the point and no 0 at its end. The
+  word after it is what the old module gives as that unit's plural.
+- Asking for more decimals, or more digits, never moves a label further from its value.
+- With `--decimals 1`, a label is less than 10% off, with 2 less than 1% and with 3 less than 0.1%,
+  unless the value is below the ladder's smallest unit.
 
 **Reports.** Whatever the old module answers:
 - The search covers the range with no hole or overlap. Spans are inside the range, in order, and
@@ -112,8 +152,10 @@ can't see a label that hides between the values that were asked about.
 
   Beyond that, a short run of wrong labels could go unseen. So test/old_module.sh also fails if the
   source in legacy/ is edited at all.
-- The old module's wording, and the glue in src/legacy.c.
-- Reading the options, their defaults, and that a ladder has the units and sizes that were written.
+- The old module's wording, which includes how a whole count is printed, and the glue in src/legacy.c.
+- That `--decimals 0` and `--digits 1` give the same labels as `--parts 1`.
+- Reading the options, their defaults, which of them are refused together, and that a ladder has the
+  units and sizes that were written.
 - That a name alone is accepted wherever it may be, and which units a refusal names.
 - Exit code 2, and what `label` and `old` print.
 - The wording of the report's notes and of its widest labels.
