@@ -1,7 +1,19 @@
 # Notes
 
 ## Open questions about the spec
-None.
+`--carry-early`, read word for word, breaks rules 1, 3, 8 and 12 for some values. I kept the rules
+there, and followed the ticket everywhere else. Is that what you want?
+- **Just past 1000, the next unit's count can be the worse label.** With `--digits 3 --round down`,
+  1000 bytes would be `0.97 KB`, which is less than the `999 B` before it (rule 1). To the nearest it
+  would be `0.98 KB`, though `999 B` is closer (rule 3). So such a value gets the last count below
+  1000: `999 B`, or `999.9 B` with `--decimals 1`.
+- **That can last a long way, if the next unit is far off.** On `B,GB` with `--digits 3`, 5,000,000
+  bytes would be `0 GB` (rule 8). It's `999 B`, since nothing lies between that and `0.01 GB`. Would
+  you rather have such a ladder refused?
+- **A count below 1 can itself be short of 1000 of the unit below,** on an odd ladder. On
+  `KB=100,MB=199908`, `0.5 MB` is 999.54 KB. With `--digits 4`, 99,954 bytes has to stay `999.5 KB`,
+  so with `--digits 3` it can't be the exact `0.5 MB` (rule 12), and is `999 KB`. Such a label is only
+  given to values that have reached 1000 of the unit below.
 
 ## Rules that must always hold
 1. A larger value never gets a label that stands for a smaller amount.
@@ -19,11 +31,18 @@ None.
 13. Rules 1 to 3 go by the number as it's printed, decimals and all. For rule 3, the ladder can say
     every label that my `--decimals` or `--digits` allows.
 14. Rules 5 to 7 hold with either of those options too.
+15. With `--carry-early`, no count is 1000 or more, except in the ladder's largest unit.
+16. A label whose count is below 1000 without `--carry-early` is the same with it.
+17. Rules 1 to 14 hold with `--carry-early` too. For rule 3, the ladder can't then say the counts that
+    rule 15 bars. It can say a count below 1 of the next unit, if that or my value comes to 1000 or
+    more of the unit below.
 
 ## Other rules
 - `--decimals` and `--digits` only clash with a `--parts` that's given. Without one, a duration has
   one part and not its usual two, even with `--decimals 0`.
 - Options that clash are all named in the refusal. If an N is wrong too, the message is about that.
+- With `--carry-early`, if a count below 1 stands for just the same as the last count below 1000, a
+  value that has reached 1000 is carried. On `B,KB=1110`, `999 B` is followed by `0.9 KB`.
 - A name alone is refused if the unit just before it in the ladder has a size other than its old one,
   however that size is written and whichever units are left out. Otherwise it keeps its old size.
 - That refusal names the first unit that needs a size and the resized one before it, and says to use
