@@ -1,6 +1,6 @@
 // Labels of one part whose count may have decimals, such as 1.5 GB. As with whole counts, the value
 // is rounded to an amount first, and only then given a unit.
-part decimals_proofs
+part decimals_proofs, early
 
 import ./ladder { Ladder }
 import ./legacy { Unit, Value }
@@ -15,6 +15,10 @@ pub type DecimalLimit = decimals(Decimals) | digits(Digits)
 // A count has at most three decimals, so any amount is an exact number of thousandths of a byte or
 // a second.
 pub type Thousandths = i128
+
+// What a label stands for. One that's carried early is given in the unit after the amount's own.
+// The amount alone doesn't settle that, since 999 B and 0.9 KB can be the same.
+pub data Rounded { amount: Thousandths, is_early: Bool = false }
 
 // Returns the amount that the value's label stands for.
 pub fn round(

@@ -1,5 +1,5 @@
 import ./legacy { Kind, Legacy }
-import ./samples { SmallStyle, all_durations, all_limits }
+import ./samples { SmallStyle, WideStyle, all_durations, all_limits, values_near_carries }
 
 fn ladder_of(kind: Kind, units: Str) -> Ladder { Ladder.parse(units, Legacy.units(kind)) }
 
@@ -94,5 +94,94 @@ test "with no decimals, it rounds as one part does" (sample: SmallStyle, value: 
   for tried in [value, value % 128] {
     expect round(one_part.ladder, limit, one_part.direction, tried)
       == one_part.round_to_parts(tried) * 1000
+  }
+}
+
+fn early(amount: Thousandths) -> Rounded { Rounded { amount, is_early: true } }
+
+fn usual(amount: Thousandths) -> Rounded { Rounded { amount } }
+
+test "a count of 1000 or more is rounded in the next unit, unless there's none" {
+  sizes = ladder_of(:size, "B,KB")
+  expect round_early(sizes, :digits(3), :nearest, 1011) == early(990 * 1024)
+  expect round_early(sizes, :digits(3), :down, 1011) == early(980 * 1024)
+  expect round_early(sizes, :decimals(3), :up, 1011) == early(988 * 1024)
+  expect round_early(sizes, :digits(3), :nearest, 1023) == usual(1000 * 1024)
+  expect round_early(sizes, :digits(3), :nearest, 1011 * 1024) == usual(1_011_000 * 1024)
+}
+
+test "the last count below 1000 is kept for as long as it's the closer" {
+  sizes = ladder_of(:size, "B,KB")
+  expect round_early(sizes, :digits(3), :down, each(999..=1003)) == usual(999_000)
+  expect round_early(sizes, :digits(3), :down, 1004) == early(980 * 1024)
+  expect round_early(sizes, :digits(3), :nearest, 1001) == usual(999_000)
+  expect round_early(sizes, :digits(3), :nearest, 1002) == early(980 * 1024)
+  expect round_early(sizes, :digits(3), :up, 1000) == early(980 * 1024)
+  expect round_early(sizes, :decimals(0), :down, 1023) == usual(999_000)
+  expect round_early(sizes, :decimals(1), :down, 1023) == usual(999_900)
+  expect round_early(ladder_of(:size, "B,GB"), :digits(3), :nearest, 5_000_000) == usual(999_000)
+}
+
+test "a count below 1 that's short of 1000 of the unit below is only for values that aren't" {
+  odd = ladder_of(:size, "KB=100,MB=199908")
+  expect round_early(odd, :digits(4), :nearest, 99_954) == usual(999_500 * 100)
+  expect round_early(odd, :digits(3), :nearest, 99_954) == usual(999_000 * 100)
+  expect round_early(odd, :digits(3), :nearest, 100_000) == early(500 * 199_908)
+}
+
+test "of two labels for one amount, a value that has reached 1000 gets the carried one" {
+  sizes = ladder_of(:size, "B,KB=1110")
+  expect round_early(sizes, :digits(2), :down, 999) == usual(999_000)
+  expect round_early(sizes, :digits(2), :down, 1000) == early(999_000)
+}
+
+test "the largest units are carried into exactly" {
+  largest = Int.max_value()
+  top = ladder_of(:size, "PB={largest / 2000},EB={largest}")
+  expect round_early(top, :decimals(3), :down, largest - 1) == early(i128(largest) * 999)
+  expect round_early(top, :decimals(3), :up, largest - 1) == usual(i128(largest) * 1000)
+}
+
+// Follows the ticket's words, by trying every count of the next unit. Then, as NOTES.md has it, it
+// takes the last count below 1000 if that's better.
+fn model_round_early(
+  units: [Unit],
+  limit: DecimalLimit,
+  direction: Direction,
+  value: Int,
+) -> Rounded {
+  amount = model_round(units, limit, direction, value)
+  at = units.find_where(unit => unit.size * 1000 <= amount) else 0
+  size = units[at].size
+  if at == 0 or amount / size / 1000 < 1000 { return usual(amount) }
+
+  var last = 999_999
+  while not model_allows(limit, last) { last -= 1 }
+
+  var best = usual(last * size)
+  for count in 1..=1000 {
+    carried = count * units[at - 1].size
+    if not model_allows(limit, count) or max(carried / 1000, value) < 1000 * size { continue }
+    is_better = match direction {
+      :down => best.amount <= carried <= value * 1000
+      :up => best.amount < value * 1000
+      :nearest => (carried - value * 1000).abs() <= (Int(best.amount) - value * 1000).abs()
+    }
+
+    if is_better { best = Rounded { amount: carried, is_early: count < 1000 } }
+  }
+
+  best
+}
+
+test "carrying early agrees with a search through the next unit's counts" (
+  sample: WideStyle,
+  limit: DecimalLimit,
+  seed: u16,
+) {
+  wide = sample.style()
+  for value in values_near_carries(wide.ladder.units, seed) {
+    expect round_early(wide.ladder, limit, wide.direction, value)
+      == model_round_early(wide.ladder.units, limit, wide.direction, value)
   }
 }

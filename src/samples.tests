@@ -1,7 +1,7 @@
 // Styles for the tests of several modules.
 import ./decimals { DecimalLimit }
 import ./ladder { Ladder }
-import ./legacy { Kind, Legacy, Unit }
+import ./legacy { Kind, Legacy, Unit, Value }
 import ./rounding { Direction, PartLimit, Style }
 
 pub fn style(kind: Kind, units: Str, parts: PartLimit, direction: Direction = :nearest) -> Style {
@@ -40,4 +40,34 @@ pub fn SmallStyle.style(self) -> Style {
   }
 
   Style { ladder: Ladder.of(units), parts: @parts, direction: @direction }
+}
+
+type Smallest = Int where 1 <= it <= 40
+type Ratio = Int where 1 <= it <= 2500
+
+// A style with two steps up, most of which leave room for counts of 1000 or more.
+pub data WideStyle { smallest: Smallest, ratios: [Ratio; 2], extra: u8, direction: Direction }
+
+pub fn WideStyle.style(self) -> Style {
+  var units: List<Unit> = [Unit { name: "second", size: @smallest }]
+  for at, name in ["minute", "hour"] {
+    // The small ratios are on each side of 1000, and the rest go on to about 3500.
+    units.push(Unit { name, size: units[at].size * (995 + @ratios[at]) + @extra })
+  }
+
+  Style { ladder: Ladder.of(units), parts: 1, direction: @direction }
+}
+
+// Values on each side of 1000 of each unit, of 1 of it, and between those.
+pub fn values_near_carries(units: [Unit], seed: u16) -> List<Value> {
+  var values = List<Value>()
+  for unit in units {
+    for count in [0, 998, 999, 1000, 1000 + seed % 64, 1000 + seed % 2600] {
+      for rest in [0, seed % unit.size, unit.size / 2, unit.size - 1] {
+        values.push(count * unit.size + rest)
+      }
+    }
+  }
+
+  values.sorted()
 }
