@@ -87,17 +87,18 @@ pub fn round(
 pub data Quantity { whole: Value, thousandths: Fraction, unit: Unit }
 type Fraction = Int where 0 <= it < 1000
 
-// Takes an amount that `round` returned.
-pub fn Quantity.of(amount: Thousandths, ladder: Ladder) -> Quantity {
-  proved require amount >= 0 and has_whole_that_fits(ladder, amount)
+// Takes what `round` or `round_early` gave.
+pub fn Quantity.of(rounded: Rounded, ladder: Ladder) -> Quantity {
+  proved require rounded.amount >= 0 and has_whole_that_fits(ladder, rounded.amount)
   claim every limit: DecimalLimit {
-    if can_say(ladder, limit, amount) {
-      result.amount() == amount and is_allowed(ladder, limit, result.unit, result.count())
+    if not rounded.is_early and can_say(ladder, limit, rounded.amount) {
+      result.amount() == rounded.amount and is_allowed(ladder, limit, result.unit, result.count())
     }
   }
 
-  unit = ladder.units[unit_position(ladder, amount)]
-  count = amount / unit.size
+  at = unit_position(ladder, rounded.amount)
+  unit = ladder.units[if rounded.is_early { at - 1 } else { at }]
+  count = rounded.amount / unit.size
   Quantity { whole: Int(count / 1000), thousandths: Int(count % 1000), unit }
 }
 

@@ -104,7 +104,7 @@ pub proof fn one_label_between(answers: Answers, style: Style, first: Value, las
 // The one part of a label that may have decimals.
 fn quantity(style: Style, value: Value) -> Quantity {
   proved require style.decimal_limit is not none
-  claim result.amount() == style.round(value)
+  claim result.amount() == style.round(value).amount
 
   // **It has no more decimals than were asked for, and a whole larger unit moves to that unit.**
   claim if style.decimal_limit is some(limit) {

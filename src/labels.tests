@@ -1,6 +1,9 @@
 import ./decimals { DecimalLimit }
 import ./rounding { Direction }
-import ./samples { SmallStyle, all_durations, all_limits, style, with_decimals }
+import ./samples {
+  SmallStyle, WideStyle, all_durations, all_limits, carrying_early, style, values_near_carries,
+  with_decimals,
+}
 
 test "rounding up to a whole larger unit moves to that unit" {
   sizes = style(:size, "B,KB,MB,GB", 1)
@@ -117,7 +120,7 @@ test "a label with decimals is allowed, and says the rounded amount" (
     small = with_decimals(sample.style(), limit)
     for tried in [value % 16, value % 128, value % 65_536, value] {
       expect read_allowed(small.ladder.units, limit, text(:duration, small, tried))
-        == small.round(tried)
+        == small.round(tried).amount
     }
   }
 }
@@ -128,5 +131,57 @@ test "with no decimals, a label is as it is with one part" (sample: SmallStyle) 
     expected = text(:duration, one_part, value)
     expect text(:duration, with_decimals(one_part, :decimals(0)), value) == expected
     expect text(:duration, with_decimals(one_part, :digits(1)), value) == expected
+  }
+}
+
+test "a label that's carried early is written like any other with decimals" {
+  days = carrying_early(style(:duration, "minute,day", 1), :digits(3))
+  expect [59_940, 64_800, 86_000].map(value => text(:duration, days, value))
+    == ["999 minutes", "0.75 days", "1 day"]
+
+  sizes = carrying_early(style(:size, "B,KB=1110", 1), :digits(2))
+  expect [999, 1000].map(value => text(:size, sizes, value)) == ["999 B", "0.9 KB"]
+}
+
+// Reads a label of one part as its reader would.
+fn read_quantity(units: [Unit], said: Str) -> (Int, Unit) {
+  [number, word] = said.words().list() else panic("it has one part")
+  (whole, places) = number.cut('.')
+  thousandths = (whole + (places else "").pad_end(3, '0')).to_int() else panic("it's a count")
+  unit = units.first_where(known => known.name == word.trim_suffix("s")) else panic("it's a unit")
+  (thousandths, unit)
+}
+
+test "carrying early changes just the counts of 1000 or more, and keeps the labels in order" (
+  sample: WideStyle,
+  limit: DecimalLimit,
+  seed: u16,
+) {
+  wide = sample.style()
+  units = wide.ladder.units
+  var before = 0
+  for value in values_near_carries(units, seed) {
+    usual = text(:duration, with_decimals(wide, limit), value)
+    early = text(:duration, carrying_early(wide, limit), value)
+    (count, unit) = read_quantity(units, early)
+    expect count < 1_000_000 or unit == units[0]
+    expect count > 0 or unit == units[2]
+    expect early == usual or read_quantity(units, usual).0 >= 1_000_000
+    expect count * unit.size >= before
+    before = count * unit.size
+  }
+}
+
+test "carrying early, more decimals or digits are never further off" (
+  sample: WideStyle,
+  seed: u16,
+) {
+  wide = sample.style()
+  for value in values_near_carries(wide.ladder.units, seed) {
+    for limits in all_limits.chunks(4) {
+      errors =
+        limits.map(limit => (carrying_early(wide, limit).round(value).amount - value * 1000).abs())
+      expect errors.reversed().is_sorted()
+    }
   }
 }

@@ -2,7 +2,7 @@ import system { FakeStdout }
 import ./decimals { DecimalLimit }
 import ./legacy { Legacy }
 import ./labels
-import ./samples { SmallStyle, style, with_decimals }
+import ./samples { SmallStyle, WideStyle, carrying_early, style, with_decimals }
 
 with Stdout, Console = FakeStdout.new()
 
@@ -75,4 +75,13 @@ test "the report agrees with labeling every value" (sample: SmallStyle, first: u
 
 test "it does so with decimals" (sample: SmallStyle, limit: DecimalLimit, first: u16, more: u8) {
   expect_true_report(with_decimals(sample.style(), limit), first, more)
+}
+
+test "it does so where labels start to carry early" (sample: WideStyle, limit: DecimalLimit) {
+  expect_true_report(carrying_early(sample.style(), limit), u16(sample.smallest * 999 - 1), 150)
+}
+
+test "it does so where two labels stand for one amount" {
+  odd = style(:duration, "second,minute=1110", 1, each(:nearest, :down, :up))
+  expect_true_report(carrying_early(odd, :digits(2)), 990, 130)
 }

@@ -2,7 +2,7 @@
 // ladder can say, and only then is it split into units. So there's never anything left to carry.
 part rounding_proofs
 
-import ./decimals { DecimalLimit, Thousandths }
+import ./decimals { DecimalLimit, Rounded }
 import ./ladder { Ladder }
 import ./legacy { Unit, Value }
 
@@ -27,13 +27,15 @@ pub data Style {
   parts: PartLimit,
   direction: Direction,
   decimal_limit: DecimalLimit? = none,
-} where decimal_limit is none or parts == 1
+  carries_early: Bool = false,
+} where if decimal_limit is none { not carries_early } else { parts == 1 }
 
-// Returns the amount that the value's label stands for.
-pub fn Style.round(self, value: Value) -> Thousandths {
+// Returns what the value's label stands for.
+pub fn Style.round(self, value: Value) -> Rounded {
   match @decimal_limit {
-    some(limit) => decimals.round(@ladder, limit, @direction, value)
-    none => @round_to_parts(value) * 1000
+    some(limit) if @carries_early => decimals.round_early(@ladder, limit, @direction, value)
+    some(limit) => Rounded { amount: decimals.round(@ladder, limit, @direction, value) }
+    none => Rounded { amount: @round_to_parts(value) * 1000 }
   }
 }
 

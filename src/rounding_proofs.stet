@@ -4,7 +4,7 @@ part of rounding
 // **A larger value never gets a smaller amount.**
 pub proof fn larger_is_never_less(style: Style, smaller: Value, larger: Value) {
   require smaller <= larger
-  claim style.round(smaller) <= style.round(larger)
+  claim style.round(smaller).amount <= style.round(larger).amount
 
   match style.decimal_limit {
     some(limit) => decimals.keeps_order(style.ladder, limit, style.direction, smaller, larger)

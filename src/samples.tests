@@ -12,6 +12,10 @@ pub fn with_decimals(plain: Style, limit: DecimalLimit) -> Style {
   Style { ..plain, parts: 1, decimal_limit: limit }
 }
 
+pub fn carrying_early(plain: Style, limit: DecimalLimit) -> Style {
+  Style { ..with_decimals(plain, limit), carries_early: true }
+}
+
 pub const all_durations = "second,minute,hour,day,week,year"
 
 pub const all_limits: List<DecimalLimit> = [

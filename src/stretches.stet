@@ -94,11 +94,11 @@ fn old_run(kind: Kind, rest: Range, likely_reach: Value) -> Run {
   Run { label, last, reach: last - rest.first }
 }
 
-// Each amount has a label of its own, so this compares amounts and saves the calls to C.
+// Values have one label just when they round alike, so this compares that and saves the calls to C.
 fn new_run(kind: Kind, style: Style, rest: Range, likely_reach: Value) -> Run {
   claim rest.first <= result.last <= rest.last
 
-  // **Bisection ends on a boundary:** that value has the amount, and the next one doesn't.
+  // **Bisection ends on a boundary:** that value rounds alike, and the next one doesn't.
   claim style.round(result.last) == style.round(rest.first)
   claim result.last == rest.last or style.round(result.last + 1) != style.round(rest.first)
 
@@ -113,8 +113,8 @@ fn new_run(kind: Kind, style: Style, rest: Range, likely_reach: Value) -> Run {
     labels.one_label_between(answers, style, rest.first, result.last)
   }
 
-  amount = style.round(rest.first)
-  last = last_alike(rest, likely_reach, value => style.round(value) == amount)
+  rounded = style.round(rest.first)
+  last = last_alike(rest, likely_reach, value => style.round(value) == rounded)
   Run { label: labels.text(kind, style, rest.first), last, reach: last - rest.first }
 }
 
