@@ -2,7 +2,8 @@
 // friendly label KIND VALUE... [STYLE]
 // friendly old KIND VALUE...
 //
-// STYLE is [--ladder UNITS] [--parts N] [--decimals N | --digits N] [--round DIRECTION].
+// STYLE is [--ladder UNITS] [--parts N] [--decimals N | --digits N] [--carry-early]
+// [--round DIRECTION].
 
 // **Every command ends, and no input crashes it,** as long as the old module answers.
 must only panic explicitly
@@ -38,13 +39,17 @@ data StyleOptions {
   parts: PartLimit?,  // how many units a label may span (default: 1 for a size, 2 for a duration)
   decimals: Decimals?,  // use one part, whose count may have up to N decimals, as in 1.5 GB
   digits: Digits?,  // use one part, whose count may have the decimals that fit in N digits in all
+  // give a count of 1000 or more in the next unit, as in 0.99 GB (needs --decimals or --digits)
+  carries_early: Bool,
   direction: Direction = :nearest,  // which way to round
 }
   where decimals is none or digits is none or (parts else 1) == 1,
     "--decimals and --digits can't be used together, or with --parts above 1",
     decimals is none or digits is none, "--decimals can't be used with --digits",
     decimals is none or (parts else 1) == 1, "--decimals can't be used with --parts above 1",
-    digits is none or (parts else 1) == 1, "--digits can't be used with --parts above 1"
+    digits is none or (parts else 1) == 1, "--digits can't be used with --parts above 1",
+    not carries_early or decimals is not none or digits is not none,
+    "--carry-early needs --decimals or --digits"
 
 Command is cli.Cli
 RangeOptions is cli.Cli { first as "--from VALUE", last as "--to VALUE" }
@@ -54,6 +59,7 @@ StyleOptions is cli.Cli {
   parts as "--parts N",
   decimals as "--decimals N",
   digits as "--digits N",
+  carries_early as "--carry-early",
   direction as "--round"
 }
 
@@ -69,7 +75,10 @@ fn StyleOptions.decimal_limit(self) -> DecimalLimit? {
 }
 
 fn StyleOptions.style(self, kind: Kind) -> Style {
-  claim if succeeds { result.direction == @direction }
+  claim if succeeds {
+    result.direction == @direction and result.carries_early == @carries_early
+  }
+
   claim if succeeds and @decimals is some(most) { result.decimal_limit == :decimals(most) }
   claim if succeeds and @digits is some(most) { result.decimal_limit == :digits(most) }
   claim if succeeds and @decimals is none and @digits is none {
@@ -92,6 +101,7 @@ fn StyleOptions.style(self, kind: Kind) -> Style {
     parts: if decimal_limit is none { @parts else default_parts(kind) } else { 1 },
     direction: @direction,
     decimal_limit,
+    carries_early: @carries_early,
   }
 }
 

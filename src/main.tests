@@ -168,6 +168,87 @@ test "the help describes decimals and digits" with scenarios {
   })
 }
 
+test "--carry-early gives a count of 1000 or more in the next unit" with scenarios {
+  with_tool(() => {
+    sizes = "0 999 1004 1023 1024 1022976 1034240 1060000000 1640000000"
+    expect run_command("label size {sizes} --digits 3 --carry-early") == printed([
+      "0 B", "999 B", "0.98 KB", "1 KB", "1 KB", "999 KB", "0.99 MB", "0.99 GB", "1.53 GB",
+    ])
+
+    more_sizes = "524288 1023999 1060000000 9223372036854775807"
+    expect run_command("label size {more_sizes} --decimals 3 --carry-early")
+      == printed(["512 KB", "999.999 KB", "0.987 GB", "8 EB"])
+    expect run_command("label size 999 1020 1044480 --decimals 0 --carry-early")
+      == printed(["999 B", "1 KB", "1 MB"])
+
+    options = "--digits 3 --carry-early --ladder minute,day --round up"
+    expect run_command("label duration 30 59940 60000 64800 86000 129600 {options}")
+      == printed(["0.5 minutes", "999 minutes", "0.7 days", "0.75 days", "1 day", "1.5 days"])
+  })
+}
+
+test "the largest unit's counts may be 1000 or more even so" with scenarios {
+  with_tool(() => {
+    sizes = "1023488 1070000000 1073741824000 5000000000000"
+    expect run_command("label size {sizes} --decimals 1 --carry-early --ladder B,KB,MB,GB")
+      == printed(["999.5 KB", "1 GB", "1000 GB", "4656.6 GB"])
+  })
+}
+
+test "carrying early never makes a larger value read as less, or as 0" with scenarios {
+  with_tool(() => {
+    expect run_command("label size 999 1000 1003 1004 --digits 3 --carry-early --round down")
+      == printed(["999 B", "999 B", "999 B", "0.98 KB"])
+    expect run_command(
+      "label duration 59940 60000 60210 --digits 3 --carry-early --ladder minute,day"
+    ) == printed(["999 minutes", "999 minutes", "0.7 days"])
+    expect run_command("label size 5000000 6000000 --digits 3 --carry-early --ladder B,GB")
+      == printed(["999 B", "0.01 GB"])
+  })
+}
+
+test "--carry-early needs --decimals or --digits, and old doesn't take it" with scenarios {
+  with_tool(() => {
+    for command in ["label size 1060000000", "diff size --to 9", "label duration 1 --parts 2"] {
+      expect run_command("{command} --carry-early") == CommandResult {
+        exit_code: 2,
+        stderr: "friendly: --carry-early needs --decimals or --digits (see --help)\n",
+      }
+    }
+
+    result = run_command("old size 1 --carry-early")
+    expect result.exit_code == 2 and result.stdout == "" and result.stderr.contains("--carry-early")
+  })
+}
+
+test "the help describes carrying early" with scenarios {
+  with_tool(() => {
+    for command in ["label", "diff"] {
+      expect run_command("{command} --help").stdout.contains("--carry-early")
+    }
+  })
+}
+
+test "diff reports on the labels that are carried early" with scenarios {
+  with_tool(() => {
+    expect run_command("diff size --from 1042000 --to 1049000 --digits 3 --carry-early")
+      == printed([
+        "1042000..1042943: 1018 KB -> 0.99 MB (continues below the range)",
+        "1042944..1043333: 1019 KB -> 0.99 MB",
+        "1043334..1043967: 1019 KB -> 1 MB",
+        "1043968..1044991: 1020 KB -> 1 MB",
+        "1044992..1046015: 1021 KB -> 1 MB",
+        "1046016..1047039: 1022 KB -> 1 MB",
+        "1047040..1048063: 1023 KB -> 1 MB",
+        "1048064..1048575: 1024 KB -> 1 MB",
+        "spans: 8",
+        "values that change: 6576 of 7001",
+        `widest old label: 7 characters, "1018 KB", first at 1042000`,
+        `widest new label: 7 characters, "0.99 MB", first at 1042000`,
+      ])
+  })
+}
+
 test "diff counts decimals in a label's width, and skips a label that stays" with scenarios {
   with_tool(() => {
     expect run_command("diff size --from 1048000 --to 1200000 --decimals 1") == printed([

@@ -26,3 +26,4 @@ compare size 1100000 --ladder B,KB=1000,MB=1000KB
 compare duration 1300000
 compare size 120000 --digits 3 --round up
 compare duration 100000 --decimals 2 --ladder minute,hour,day
+compare duration 100000 --digits 3 --carry-early --ladder second,hour --round down

@@ -32,3 +32,9 @@ grep -q '\.\.9217607429331741573: 8 EB -> 7\.99 EB$' report
 "$PROGRAM" diff size --from $((largest - 999)) --to $largest --decimals 3 --ladder KB=3 > report
 grep -qx 'spans: 1000' report
 grep -qx "$largest..$largest: 8 EB -> 3074457345618258602.333 KB" report
+
+# Carried early, no size has a count of four digits, though the old module's do.
+"$PROGRAM" diff size --to $largest --digits 3 --carry-early > report
+grep -qx '1004..1004: 1004 B -> 0.98 KB' report
+grep -q ': 1011 PB -> 0\.99 EB$' report
+test "$(grep -c -- '-> [0-9]\{4\}' report)" = 0
