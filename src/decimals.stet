@@ -1,9 +1,9 @@
 // Labels of one part whose count may have decimals, such as 1.5 GB. As with whole counts, the value
 // is rounded to an amount first, and only then given a unit.
-part decimals_proofs, early
+part decimals_proofs, early, early_proofs
 
 import ./ladder { Ladder }
-import ./legacy { Unit, Value }
+import ./legacy { Unit, UnitSize, Value }
 import ./rounding { Direction, distance, is_as_good }
 
 pub type Decimals = Int where 0 <= it <= 3
@@ -89,10 +89,19 @@ type Fraction = Int where 0 <= it < 1000
 
 // Takes what `round` or `round_early` gave.
 pub fn Quantity.of(rounded: Rounded, ladder: Ladder) -> Quantity {
-  proved require rounded.amount >= 0 and has_whole_that_fits(ladder, rounded.amount)
+  proved require has_quantity(ladder, rounded)
   claim every limit: DecimalLimit {
     if not rounded.is_early and can_say(ladder, limit, rounded.amount) {
       result.amount() == rounded.amount and is_allowed(ladder, limit, result.unit, result.count())
+    }
+  }
+
+  claim every limit: DecimalLimit {
+    every value: Value {
+      if can_say_early(ladder, limit, value, rounded) {
+        result.amount() == rounded.amount
+          and is_allowed_early(ladder, limit, value, result.unit, result.count())
+      }
     }
   }
 

@@ -10,29 +10,73 @@ pub fn round_early(
   direction: Direction,
   value: Value,
 ) -> Rounded {
+  claim has_quantity(ladder, result) and can_say_early(ladder, limit, value, result)
+
+  // **A label whose count is below 1000 stays as it is.**
+  claim if is_short(ladder, round(ladder, limit, direction, value)) {
+    result == Rounded { amount: round(ladder, limit, direction, value) }
+  }
+
   usual = round(ladder, limit, direction, value)
   at = unit_position(ladder, usual)
-  size = i128(ladder.units[at].size)
-  threshold = too_many * size
-  if at == 0 or usual < threshold { return Rounded { amount: usual } }
+  size = ladder.units[at].size
+  if at == 0 or usual < too_many * i128(size) { return Rounded { amount: usual } }
 
-  // The next unit's labels are `stride` apart. Only a value that has reached the threshold may get
+  proof is_between_labels(ladder, limit, direction, value, at)
+  next_size = ladder.units[at - 1].size
+  rounded = round_in_next_unit(limit, direction, value, size, next_size)
+  proof next_unit_can_be_said(ladder, limit, value, at, rounded)
+  rounded
+}
+
+// Takes a value whose count of `size` would be 1000 or more.
+fn round_in_next_unit(
+  limit: DecimalLimit,
+  direction: Direction,
+  value: Value,
+  size: UnitSize,
+  next_size: UnitSize,
+) -> Rounded {
+  proved require would_carry(limit, value, size, next_size)
+  claim is_last_or_next(limit, value, size, next_size, result)
+  claim is_as_good(direction, value * 1000, result.amount, limit.last_count() * size)
+  claim every count in 0..=1000 {
+    if limit.allows(count) and reaches_1000(value, count * next_size, size) {
+      is_as_good(direction, value * 1000, result.amount, count * next_size)
+    }
+  }
+
+  // The next unit's counts are `step` apart. Only a value that has reached the threshold may get
   // one that's short of it. Any other could keep its unit with more decimals, and be further off.
   exact = in_thousandths(value)
-  next_size = ladder.units[at - 1].size
-  stride = i128(limit.step(0)) * next_size
-  below = max(exact, threshold - 1) / stride * stride
-  above = below + stride
+  threshold = too_many * i128(size)
+  step = limit.step(0)
+  low = max(exact, threshold - 1) / next_size / step * step
+  below = low * next_size
+  above = (low + step) * next_size
 
   // Rounding down in the next unit can pass the last count that this one has, as 0.97 KB is less
   // than 999 B. That count is then the closer, and a larger value mustn't read as less.
-  last = (too_many - limit.step(999)) * size
+  last = limit.last_count() * i128(size)
   lower = if exact < threshold or below < last {
     Rounded { amount: last }
   } else {
     Rounded { amount: below, is_early: true }
   }
 
+  prove below <= max(exact, threshold - 1) < above and 0 <= low and low + step <= 1000
+  prove limit.allows(low) and limit.allows(low + step)
+  prove every between in low + 1..low + step { not limit.allows(between) }
+  prove below / next_size == low and above / next_size == low + step
+
   if not direction.goes_up(exact - lower.amount, above - lower.amount) { return lower }
-  Rounded { amount: above, is_early: above < in_thousandths(next_size) }
+  Rounded { amount: above, is_early: low + step < 1000 }
+}
+
+// Returns the largest count below 1000, in thousandths.
+fn DecimalLimit.last_count(self) -> Int {
+  claim 999_000 <= result < too_many and @allows(result)
+  claim every count in result + 1..too_many { not @allows(count) }
+
+  too_many - @step(999)
 }

@@ -1,6 +1,6 @@
 // The new labels: the new rounding, in the old module's words.
 import ./answers { Answers }
-import ./decimals { Quantity, is_allowed }
+import ./decimals { Quantity, is_allowed, is_allowed_early }
 import ./ladder { descends }
 import ./legacy { Kind, Legacy, Part, Unit, Value }
 import ./rounding { Amount, Style, can_say, is_as_good }
@@ -70,16 +70,44 @@ pub proof fn larger_never_reads_smaller(style: Style, smaller: Value, larger: Va
 
 // **With decimals, no label that's allowed is closer,** in the chosen direction.
 pub proof fn no_allowed_label_is_closer(style: Style, value: Value, other: Quantity) {
-  require style.decimal_limit is some(limit)
-    and is_allowed(style.ladder, limit, other.unit, other.count())
+  require may_have(style, value, other)
   claim is_as_good(style.direction, value * 1000, quantity(style, value).amount(), other.amount())
 
   if style.decimal_limit is some(limit) {
-    division_is_unique(other.amount(), other.unit.size, other.count(), 0)
+    if style.carries_early {
+      decimals.early_is_closest(style.ladder, limit, style.direction, value, other)
+    } else {
+      division_is_unique(other.amount(), other.unit.size, other.count(), 0)
+    }
   }
 }
 
-// **Values of one amount have one label,** and no other value has it.
+// **Carrying early, no count is 1000 or more,** except in the ladder's largest unit.
+pub proof fn counts_stay_below_1000(style: Style, value: Value) {
+  require style.carries_early
+  claim quantity(style, value).whole < 1000 or quantity(style, value).unit == style.ladder.units[0]
+}
+
+// **A label whose count is below 1000 is the same when carrying early,** and so is one in the
+// ladder's largest unit.
+pub proof fn short_labels_stay(usual: Style, value: Value) {
+  require usual.decimal_limit is not none and not usual.carries_early
+
+  spec said = quantity(usual, value)
+
+  require said.whole < 1000 or said.unit == usual.ladder.units[0]
+
+  claim quantity(Style { ..usual, carries_early: true }, value) == said
+}
+
+// **Carrying early never words a value as 0,** unless that's its label anyway.
+pub proof fn carrying_never_gives_0(usual: Style, value: Value) {
+  require usual.decimal_limit is not none and not usual.carries_early
+  require quantity(usual, value).count() > 0
+  claim quantity(Style { ..usual, carries_early: true }, value).count() > 0
+}
+
+// **Values that round alike have one label,** and no other value has it.
 pub proof fn one_label_for_each_amount(style: Style, a: Value, b: Value) {
   claim (style.round(a) == style.round(b))
     == if style.decimal_limit is none {
@@ -89,7 +117,7 @@ pub proof fn one_label_for_each_amount(style: Style, a: Value, b: Value) {
     }
 }
 
-// So where two values have one amount, all that lie between them have one label.
+// So where two values round alike, all that lie between them have one label.
 pub proof fn one_label_between(answers: Answers, style: Style, first: Value, last: Value) {
   require style.round(first) == style.round(last)
   claim every value in first..=last {
@@ -107,11 +135,19 @@ fn quantity(style: Style, value: Value) -> Quantity {
   claim result.amount() == style.round(value).amount
 
   // **It has no more decimals than were asked for, and a whole larger unit moves to that unit.**
-  claim if style.decimal_limit is some(limit) {
-    is_allowed(style.ladder, limit, result.unit, result.count())
-  }
+  claim may_have(style, value, result)
 
   Quantity.of(style.round(value), style.ladder)
+}
+
+// Whether a style with decimals allows the value this label.
+pub spec fn may_have(style: Style, value: Value, label: Quantity) -> Bool {
+  style.decimal_limit is some(limit)
+    and if style.carries_early {
+      is_allowed_early(style.ladder, limit, value, label.unit, label.count())
+    } else {
+      is_allowed(style.ladder, limit, label.unit, label.count())
+    }
 }
 
 // As in the old labels, a unit with a count of 0 is left out, unless there's nothing else to show.

@@ -5,8 +5,11 @@ part of rounding
 pub proof fn larger_is_never_less(style: Style, smaller: Value, larger: Value) {
   require smaller <= larger
   claim style.round(smaller).amount <= style.round(larger).amount
+  claim decimals.in_order(style.round(smaller), style.round(larger))
 
   match style.decimal_limit {
+    some(limit) if style.carries_early =>
+      decimals.early_keeps_order(style.ladder, limit, style.direction, smaller, larger)
     some(limit) => decimals.keeps_order(style.ladder, limit, style.direction, smaller, larger)
     none => rest_keeps_order(style, style.ladder.units, 0, smaller, larger, out_of_reach)
   }

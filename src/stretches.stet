@@ -58,6 +58,7 @@ fn last_alike(range: Range, likely_reach: Value, is_alike: fn(Value) -> Bool) ->
 
   while low < high {
     decreases high - low
+    invariant range.first <= low <= range.last and high <= range.last
 
     middle = high - (high - low) / 2
     if is_alike(middle) { low = middle } else { high = middle - 1 }
