@@ -64,10 +64,9 @@ fn round_in_next_unit(
     Rounded { amount: below, is_early: true }
   }
 
+  // The two counts are no more than 1, and the limit allows none between them.
   prove below <= max(exact, threshold - 1) < above and 0 <= low and low + step <= 1000
-  prove limit.allows(low) and limit.allows(low + step)
   prove every between in low + 1..low + step { not limit.allows(between) }
-  prove below / next_size == low and above / next_size == low + step
 
   if not direction.goes_up(exact - lower.amount, above - lower.amount) { return lower }
   Rounded { amount: above, is_early: low + step < 1000 }

@@ -89,8 +89,6 @@ pub proof fn early_is_closest(
 
   if is_allowed(ladder, limit, other.unit, other.count())
       and (other.count() < 1000 * 1000 or other.unit == ladder.units[0]) {
-    division_is_unique(other.amount(), other.unit.size, other.count(), 0)
-    prove is_short(ladder, other.amount())
     no_short_label_is_closer(ladder, limit, direction, value, other.amount())
   } else {
     prove every at in 1..ladder.units.size {
@@ -168,7 +166,6 @@ pub proof fn early_more_is_never_further(
     count = coarse.amount / ladder.units[at - 1].size
     no_carried_label_is_closer(ladder, more, direction, value, at, count)
   } else {
-    prove can_say(ladder, more, coarse.amount)
     no_short_label_is_closer(ladder, more, direction, value, coarse.amount)
   }
 
@@ -229,8 +226,6 @@ proof fn next_unit_can_be_said(
   require is_last_or_next(limit, value, ladder.units[at].size, ladder.units[at - 1].size, rounded)
   claim has_quantity(ladder, rounded) and can_say_early(ladder, limit, value, rounded)
 
-  count_can_be_said(ladder, limit, at, limit.last_count())
-  count_can_be_said(ladder, limit, at - 1, 1000)
   prove if rounded.is_early { is_position(ladder.units, at, rounded.amount) }
 }
 
@@ -302,7 +297,6 @@ proof fn no_carried_label_is_closer(
   } else {
     at = unit_position(ladder, usual)
     is_between_labels(ladder, limit, direction, value, at)
-    prove limit.allows(1000)
     prove at == from
       or count * next_size <= limit.last_count() * ladder.units[at].size
       or count * next_size >= ladder.units[at - 1].size * 1000
