@@ -2,7 +2,7 @@
 
 ## Open questions about the spec
 `--carry-early`, read word for word, breaks rules 1, 3, 8 and 12 for some values. I kept the rules
-there, and followed the ticket everywhere else. Is that what you want?
+there, in these three ways. Is that what you want?
 - **Just past 1000, the next unit's count can be the worse label.** With `--digits 3 --round down`,
   1000 bytes would be `0.97 KB`, which is less than the `999 B` before it (rule 1). To the nearest it
   would be `0.98 KB`, though `999 B` is closer (rule 3). So such a value gets the last count below
@@ -12,8 +12,9 @@ there, and followed the ticket everywhere else. Is that what you want?
   you rather have such a ladder refused?
 - **A count below 1 can itself be short of 1000 of the unit below,** on an odd ladder. On
   `KB=100,MB=199908`, `0.5 MB` is 999.54 KB. With `--digits 4`, 99,954 bytes has to stay `999.5 KB`,
-  so with `--digits 3` it can't be the exact `0.5 MB` (rule 12), and is `999 KB`. Such a label is only
-  given to values that have reached 1000 of the unit below.
+  so with `--digits 3` it can't be the exact `0.5 MB` (rule 12), and is `999 KB`. To keep that one
+  plain rule, such a label is never given to a value that's short of 1000 of the unit below, even
+  where it would do no harm. That touches less than one unit's worth of values.
 
 ## Rules that must always hold
 1. A larger value never gets a label that stands for a smaller amount.

@@ -33,6 +33,7 @@ of a second, and a thousand years of durations under a second.
 | `--parts N` | How many units a label may span, counting down from its largest | 1 for a size, 2 for a duration |
 | `--decimals N` | One part, whose count may have up to N decimals. N is from 0 to 3 | Whole counts |
 | `--digits N` | One part, whose count may have the decimals that fit in N digits in all. N is from 1 to 4 | Whole counts |
+| `--carry-early` | A count of 1000 or more is given in the next unit. It needs `--decimals` or `--digits` | Off |
 | `--round NAME` | `nearest` (a half goes up), `down` or `up` | `nearest` |
 
     $ out/friendly label size 999499 999500 --ladder B,KB=1000,MB=1000KB
@@ -79,6 +80,34 @@ This goes by the size, and not by how it's written: `B,KB=1024,MB`, `hour,day=24
 Each decimal gives `diff` ten times the labels to list. Every size there is takes about a second with
 one decimal, and two minutes with three, which make five million spans.
 
+### Carrying early
+With `--carry-early`, a label whose count would be 1000 or more is rounded in the ladder's next unit
+instead, where its count may be below 1. Other labels stay as they are, and so do all those in the
+ladder's largest unit.
+
+    $ out/friendly label size 1060000000 --digits 3
+    1011 MB
+    $ out/friendly label size 1022976 1060000000 --digits 3 --carry-early
+    999 KB
+    0.99 GB
+    $ out/friendly label size 1060000000 --decimals 3 --carry-early
+    0.987 GB
+
+A value gets the last count below 1000 for as long as that's the closer label in the direction of
+`--round`. Here 1000 bytes isn't `0.97 KB`, which is less than `999 B`:
+
+    $ out/friendly label size 999 1000 1003 1004 --digits 3 --carry-early --round down
+    999 B
+    999 B
+    999 B
+    0.98 KB
+
+So a label can be far off if the next unit is too large for the decimals. On `B,GB` with
+`--digits 3`, there's nothing between `999 B` and `0.01 GB`.
+
+A count below 1 that comes to less than 1000 of the unit below is only given to a value that has
+reached 1000 of it. Otherwise more decimals could move a label further from its value.
+
 ### Exit codes
 It exits with 0 whether or not anything changes, with 1 if a span fails its check, and with 2 for a
 wrong command line or a missing part of out/. If its output can't be written, as on a full disk, it
@@ -94,19 +123,28 @@ crashes as it answers.
   more parts than were asked for.
 - The units come largest first, each at most once, so there's no `1 hour 1 hour`. There's no
   `2 hours 0 minutes` either: only an amount of 0 has a count of 0, in the smallest unit.
-- Two values have the same counts and units exactly when they round to the same amount, and working
-  those out never overflows.
+- Two values have the same counts and units exactly when they round alike, and working those out
+  never overflows. That's to the same amount, and with `--carry-early`, in the same unit.
 
 With whole counts, the label's text is just what the old module returns for those counts and units.
 
 **Decimals.** All of that holds with `--decimals` or `--digits`, where the ladder can say just the
 labels that are described above. Also:
-- A count has no more decimals than its option allows, and is below 1 only in the smallest unit.
+- A count has no more decimals than its option allows. It's below 1 only in the smallest unit, or if
+  it was carried early.
 - A count that isn't whole is printed exactly, with a digit before the point and no 0 at its end. The
   word after it is what the old module gives as that unit's plural.
 - Asking for more decimals, or more digits, never moves a label further from its value.
 - With `--decimals 1`, a label is less than 10% off, with 2 less than 1% and with 3 less than 0.1%,
-  unless the value is below the ladder's smallest unit.
+  unless the value is below the ladder's smallest unit, or `--carry-early` changes its label.
+
+**Carrying early.** All of that holds with `--carry-early` too. The ladder can then say the labels
+that it could before, less those with a count of 1000 or more below its largest unit. It can also say
+a count between 0 and 1 of a unit, if that or the value comes to 1000 of the unit below. Also:
+- No count is 1000 or more, except in the ladder's largest unit.
+- A label whose count is below 1000 without the flag, or that's in the largest unit, is the same
+  with it.
+- The flag never turns a label into 0.
 
 **Reports.** Whatever the old module answers:
 - The search covers the range with no hole or overlap. Spans are inside the range, in order, and
@@ -124,7 +162,7 @@ that it has left. Then, for every range, ladder and option:
   count of those values is right.
 - No old or new label in the range is wider than the widest that's reported. That label (if it
   isn't empty) is the one at the value that's named, and no earlier value's is as wide.
-- If the old module also has different words for different amounts, no span fails its check.
+- If values that round differently also get different words, no span fails its check.
 
 **The command.** Once its command line has been read into options:
 - A `diff` that succeeds has reported on the kind, the range and the options that were given.
@@ -154,6 +192,7 @@ can't see a label that hides between the values that were asked about.
   source in legacy/ is edited at all.
 - The old module's wording, which includes how a whole count is printed, and the glue in src/legacy.c.
 - That `--decimals 0` and `--digits 1` give the same labels as `--parts 1`.
+- Which label `--carry-early` gives where two stand for one amount, as `999 B` and `0.9 KB` can.
 - Reading the options, their defaults, which of them are refused together, and that a ladder has the
   units and sizes that were written.
 - That a name alone is accepted wherever it may be, and which units a refusal names.
