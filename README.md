@@ -115,7 +115,7 @@ stops at once with 101, or quietly with 141 after `| head`. It also exits with 1
 crashes as it answers.
 
 ## What's proved
-**Labels.** For every ladder, option and value, of the counts and units that are put into words:
+**Labels.** These rules are about a label's counts and units, for every ladder, option and value:
 - A larger value never gets a label that stands for a smaller amount.
 - Rounding up to a whole larger unit moves to that unit. No part of a label, even with the parts
   after it, adds up to a larger unit of the ladder.
@@ -123,28 +123,33 @@ crashes as it answers.
   more parts than were asked for.
 - The units come largest first, each at most once, so there's no `1 hour 1 hour`. There's no
   `2 hours 0 minutes` either: only an amount of 0 has a count of 0, in the smallest unit.
-- Two values have the same counts and units exactly when they round alike, and working those out
-  never overflows. That's to the same amount, and with `--carry-early`, in the same unit.
+- Two values get the same counts and units exactly when they round to the same amount (and, with
+  `--carry-early`, in the same unit).
+- Working out the counts never overflows.
 
-With whole counts, the label's text is just what the old module returns for those counts and units.
+Without `--decimals` or `--digits`, the label's text is just what the old module returns for those
+counts and units. With either, putting the count and its word together is only tested.
 
 **Decimals.** All of that holds with `--decimals` or `--digits`, where the ladder can say just the
-labels that are described above. Also:
+labels that are described under [Decimals](#decimals). Also:
 - A count has no more decimals than its option allows. It's below 1 only in the smallest unit, or if
   it was carried early.
-- A count that isn't whole is printed exactly, with a digit before the point and no 0 at its end. The
-  word after it is what the old module gives as that unit's plural.
+- A count that isn't whole is turned into digits exactly, with one or more before the point and no 0
+  at the end. Its word is the old module's plural for the unit.
 - Asking for more decimals, or more digits, never moves a label further from its value.
 - With `--decimals 1`, a label is less than 10% off, with 2 less than 1% and with 3 less than 0.1%,
   unless the value is below the ladder's smallest unit, or `--carry-early` changes its label.
 
-**Carrying early.** All of that holds with `--carry-early` too. The ladder can then say the labels
-that it could before, less those with a count of 1000 or more below its largest unit. It can also say
-a count between 0 and 1 of a unit, if that or the value comes to 1000 of the unit below. Also:
+**Carrying early.** All of that holds with `--carry-early` too. Also:
 - No count is 1000 or more, except in the ladder's largest unit.
 - A label whose count is below 1000 without the flag, or that's in the largest unit, is the same
   with it.
 - The flag never turns a label into 0.
+
+The flag changes what the ladder can say. It takes away the counts of 1000 or more, except in the
+largest unit. It adds counts below 1, as in `0.99 GB`, where the label or the value comes to at least
+1000 of the unit below. So the closest label isn't always in the next unit, and it can be far off: on
+`B,GB` with `--digits 3`, 5,000,000 bytes is `999 B`.
 
 **Reports.** Whatever the old module answers:
 - The search covers the range with no hole or overlap. Spans are inside the range, in order, and
@@ -160,8 +165,8 @@ that it has left. Then, for every range, ladder and option:
 - Bisection ends on a boundary, and every value in a span has both of the span's labels.
 - In a whole report, every value whose wording changes is in a span, and no other value is. The
   count of those values is right.
-- No old or new label in the range is wider than the widest that's reported. That label (if it
-  isn't empty) is the one at the value that's named, and no earlier value's is as wide.
+- The report finds the widest old and new labels in the range, and the first value with each width.
+  Printing those labels, widths and values is only tested.
 - If values that round differently also get different words, no span fails its check.
 
 **The command.** Once its command line has been read into options:
@@ -197,5 +202,5 @@ can't see a label that hides between the values that were asked about.
   units and sizes that were written.
 - That a name alone is accepted wherever it may be, and which units a refusal names.
 - Exit code 2, and what `label` and `old` print.
-- The wording of the report's notes and of its widest labels.
+- The wording of the report's notes, such as `(continues below the range)`.
 - How many probes bisection takes.
