@@ -1,5 +1,34 @@
 # Reviews
 
+## 2027-01-07, at 158f37e (a second look, where the review below didn't go)
+**No bug found.** The three questions for the owner in the review below are still open.
+
+### Noticed, but not bugs
+- **`diff` was slower here than README.md says.** It listed about 10,000 to 40,000 labels a second,
+  and not 100,000. A thousand years of durations took 1.3 to 2.4 s, and not under a second. The release
+  from before `--carry-early` was as slow, and times on this machine vary twofold from run to run.
+- **Many reports at once are slower than one after another.** On 4 cores, a report that takes 0.5 s
+  alone took 1.3 s with 4 running, 10 s with 16 and 43 s with 32.
+- **A small limit on file size gets the wrong reason.** Under `ulimit -f 100`, `label size 1500` stops
+  with "the program has too many open files", and prints no label. It works under `ulimit -f 1000`.
+
+### What I tried
+All of this ran the release that README.md says to build.
+- The ticket's "as it is now, and as fast", against a release of 5c7b780. Without the flag, 1,012
+  short reports and 6 long ones were the same, and took the same time within the noise.
+- 469,000 labels on 1,000 small, crowded ladders, with 1 to 6 parts, against a list of every label
+  that the ladder can say. On each, `--decimals 0` and `--digits 1` gave the same as `--parts 1`.
+- 1,500 reports, around the edges of units and 2^31, 2^32, 2^53 and 2^63 - 1, against `old` and `label`
+  for every value. That covers the `(continues …)` notes, the totals and the widest labels' lines.
+- All 4,095 ways to leave out, name alone, restate or resize the six units of a duration. Each ladder
+  was read with the sizes written, or refused with the right two names.
+- Every example in README.md, and the help. Arguments such as `010`, `+5`, `1,000`, `1KB`, `--digits=3`
+  and `--carry-early=false`, bytes that aren't UTF-8, and 100,000 values in one call.
+- An empty or odd environment, other locales, closed input and error streams, one core, few file
+  descriptors, a deleted working folder, odd folder names, and out/ replaced during a report.
+- Output to a terminal, to a pipe that doesn't block, and from 32 reports appending to one file. No line
+  was lost or torn. A file that reaches its size limit mid-line gives 101, a reason and no summary.
+
 ## 2027-01-07, at ae4e0a4 (after `--carry-early`)
 **No bug found.**
 
