@@ -207,6 +207,38 @@ test "carrying early never makes a larger value read as less, or as 0" with scen
   })
 }
 
+test "a ladder whose units are too far apart to carry early is refused" with scenarios {
+  with_tool(() => {
+    for (command, unit, next) in [
+      ("label duration 3600 --ladder second,day --decimals 1", "second", "day"),
+      ("label size 500000000 --ladder B,GB --decimals 0", "B", "GB"),
+      ("label duration 1700 --ladder second,day --decimals 2 --round down", "second", "day"),
+      ("diff size --to 10 --ladder B,GB --digits 3", "B", "GB"),
+      ("label size 5 --ladder B,KB=5501 --decimals 1", "B", "KB"),
+      ("label size 1 --ladder B,KB,GB,EB --digits 3", "KB", "GB"),
+    ] {
+      expect run_command("{command} --carry-early") == CommandResult {
+        exit_code: 2,
+        stderr: "friendly: {unit} and {next} are too far apart for --carry-early. "
+          + "Try more decimals, a unit between them, or leaving out the flag\n",
+      }
+    }
+  })
+}
+
+test "a ladder is taken if a count comes to 1000 to 1100, or without the flag" with scenarios {
+  with_tool(() => {
+    days = "--ladder second,day --decimals 3 --carry-early"
+    expect run_command("label duration 999 1018 1019 3600 86400 {days}")
+      == printed(["999 seconds", "999.999 seconds", "0.012 days", "0.042 days", "1 day"])
+    expect run_command(
+      "label size 999 1049 1050 5500 --ladder B,KB=5500 --decimals 1 --carry-early"
+    ) == printed(["999 B", "999.9 B", "0.2 KB", "1 KB"])
+    expect run_command("label size 5000000 500000000 2000000000 --ladder B,GB --digits 3")
+      == printed(["5000000 B", "500000000 B", "1.86 GB"])
+  })
+}
+
 test "--carry-early needs --decimals or --digits, and old doesn't take it" with scenarios {
   with_tool(() => {
     for command in ["label size 1060000000", "diff size --to 9", "label duration 1 --parts 2"] {
