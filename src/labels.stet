@@ -3,7 +3,7 @@ import ./answers { Answers }
 import ./decimals { Quantity, is_allowed, is_allowed_early }
 import ./ladder { descends }
 import ./legacy { Kind, Legacy, Part, Unit, Value }
-import ./rounding { Amount, Style, can_say, is_as_good }
+import ./rounding { Amount, Style, can_say, distance, is_as_good }
 
 pub fn text(kind: Kind, style: Style, value: Value) -> Text {
   // **The words are the old module's,** for just these counts and units.
@@ -105,6 +105,12 @@ pub proof fn carrying_never_gives_0(usual: Style, value: Value) {
   require usual.decimal_limit is not none and not usual.carries_early
   require quantity(usual, value).count() > 0
   claim quantity(Style { ..usual, carries_early: true }, value).count() > 0
+}
+
+// **Carrying early, a label never sticks at 999.** With that count or more, it's less than 10% off.
+pub proof fn long_counts_are_close(style: Style, value: Value) {
+  require style.carries_early and quantity(style, value).whole >= 999
+  claim distance(value * 1000, quantity(style, value).amount()) * 10 < value * 1000
 }
 
 // **Values that round alike have one label,** and no other value has it.
