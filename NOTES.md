@@ -1,20 +1,7 @@
 # Notes
 
 ## Open questions about the spec
-`--carry-early`, read word for word, breaks rules 1, 3, 8 and 12 for some values. I kept the rules
-there, in these three ways. Is that what you want?
-- **Just past 1000, the next unit's count can be the worse label.** With `--digits 3 --round down`,
-  1000 bytes would be `0.97 KB`, which is less than the `999 B` before it (rule 1). To the nearest it
-  would be `0.98 KB`, though `999 B` is closer (rule 3). So such a value gets the last count below
-  1000: `999 B`, or `999.9 B` with `--decimals 1`.
-- **That can last a long way, if the next unit is far off.** On `B,GB` with `--digits 3`, 5,000,000
-  bytes would be `0 GB` (rule 8). It's `999 B`, since nothing lies between that and `0.01 GB`. Would
-  you rather have such a ladder refused?
-- **A count below 1 can itself be short of 1000 of the unit below,** on an odd ladder. On
-  `KB=100,MB=199908`, `0.5 MB` is 999.54 KB. With `--digits 4`, 99,954 bytes has to stay `999.5 KB`,
-  so with `--digits 3` it can't be the exact `0.5 MB` (rule 12), and is `999 KB`. To keep that one
-  plain rule, such a label is never given to a value that's short of 1000 of the unit below, even
-  where it would do no harm. That touches less than one unit's worth of values.
+None.
 
 ## Rules that must always hold
 1. A larger value never gets a label that stands for a smaller amount.
@@ -33,17 +20,26 @@ there, in these three ways. Is that what you want?
     every label that my `--decimals` or `--digits` allows.
 14. Rules 5 to 7 hold with either of those options too.
 15. With `--carry-early`, no count is 1000 or more, except in the ladder's largest unit.
-16. A label whose count is below 1000 without `--carry-early` is the same with it.
+16. A label whose count is below 1000 without `--carry-early` is the same with it, unless the ladder
+    is refused.
 17. Rules 1 to 14 hold with `--carry-early` too. For rule 3, the ladder can't then say the counts that
     rule 15 bars. It can say a count below 1 of the next unit, if that or my value comes to 1000 or
     more of the unit below.
+18. With `--carry-early`, a label whose count is 999 or more is less than 10% off its value.
+19. A ladder is refused as too far apart only with `--carry-early`, and just when a unit's next is
+    more than 1000 of it, and the least allowed count of that next unit that comes to 1000 or more of
+    it comes to more than 1100. The values, the range and `--round` make no difference.
 
 ## Other rules
 - `--decimals` and `--digits` only clash with a `--parts` that's given. Without one, a duration has
   one part and not its usual two, even with `--decimals 0`.
 - Options that clash are all named in the refusal. If an N is wrong too, the message is about that.
 - With `--carry-early`, if a count below 1 stands for just the same as the last count below 1000, a
-  value that has reached 1000 is carried. On `B,KB=1110`, `999 B` is followed by `0.9 KB`.
+  value that has reached 1000 is carried. On `B,KB=1350` with `--digits 3`, `999 B` is followed by
+  `0.74 KB`.
+- If several pairs of units are too far apart, the refusal names the pair whose units are smallest,
+  however far apart each pair is. If the command line has another fault too, the message may be about
+  that one instead.
 - A name alone is refused if the unit just before it in the ladder has a size other than its old one,
   however that size is written and whichever units are left out. Otherwise it keeps its old size.
 - That refusal names the first unit that needs a size and the resized one before it, and says to use

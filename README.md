@@ -102,11 +102,19 @@ A value gets the last count below 1000 for as long as that's the closer label in
     999 B
     0.98 KB
 
-So a label can be far off if the next unit is too large for the decimals. On `B,GB` with
-`--digits 3`, there's nothing between `999 B` and `0.01 GB`.
-
 A count below 1 that comes to less than 1000 of the unit below is only given to a value that has
 reached 1000 of it. Otherwise more decimals could move a label further from its value.
+
+**A ladder whose units are too far apart is refused** with the flag, whatever the values, the range
+or `--round`. Where the next unit is more than 1000 of a unit, take its least count that `--decimals`
+or `--digits` allows and that comes to 1000 or more of the smaller unit. That may come to 1100 of it
+at most. So `second,day` is refused with two decimals, as 0.02 days is 1728 seconds, and taken with
+three, as 0.012 days is 1036.8 seconds. The default ladders are never refused.
+
+    $ out/friendly label duration 3600 --ladder second,day --decimals 2 --carry-early
+    friendly: second and day are too far apart for --carry-early. Try more decimals, a unit between them, or leaving out the flag
+    $ out/friendly label duration 3600 --ladder second,day --decimals 3 --carry-early
+    0.042 days
 
 ### Exit codes
 It exits with 0 whether or not anything changes, with 1 if a span fails its check, and with 2 for a
@@ -140,16 +148,18 @@ labels that are described under [Decimals](#decimals). Also:
 - With `--decimals 1`, a label is less than 10% off, with 2 less than 1% and with 3 less than 0.1%,
   unless the value is below the ladder's smallest unit, or `--carry-early` changes its label.
 
-**Carrying early.** All of that holds with `--carry-early` too. Also:
+**Carrying early.** All of that holds with `--carry-early` too, on each ladder that it takes. Also:
 - No count is 1000 or more, except in the ladder's largest unit.
 - A label whose count is below 1000 without the flag, or that's in the largest unit, is the same
   with it.
 - The flag never turns a label into 0.
+- A label whose count is 999 or more is less than 10% off its value.
 
 The flag changes what the ladder can say. It takes away the counts of 1000 or more, except in the
 largest unit. It adds counts below 1, as in `0.99 GB`, where the label or the value comes to at least
-1000 of the unit below. So the closest label isn't always in the next unit, and it can be far off: on
-`B,GB` with `--digits 3`, 5,000,000 bytes is `999 B`.
+1000 of the unit below. So the closest label isn't always in the next unit. The 10% doesn't cover a
+carried count, which is as coarse as its decimals: on `B,KB=5500` with `--decimals 1`, 1400 bytes is
+`0.3 KB`, or 1650.
 
 **Reports.** Whatever the old module answers:
 - The search covers the range with no hole or overlap. Spans are inside the range, in order, and
@@ -197,7 +207,7 @@ can't see a label that hides between the values that were asked about.
   source in legacy/ is edited at all.
 - The old module's wording, which includes how a whole count is printed, and the glue in src/legacy.c.
 - That `--decimals 0` and `--digits 1` give the same labels as `--parts 1`.
-- Which label `--carry-early` gives where two stand for one amount, as `999 B` and `0.9 KB` can.
+- Which label `--carry-early` gives where two stand for one amount, as `999 B` and `0.74 KB` can.
 - Reading the options, their defaults, which of them are refused together, and that a ladder has the
   units and sizes that were written.
 - That a name alone is accepted wherever it may be, and which units a refusal names.

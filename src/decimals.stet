@@ -17,7 +17,7 @@ pub type DecimalLimit = decimals(Decimals) | digits(Digits)
 pub type Thousandths = i128
 
 // What a label stands for. One that's carried early is given in the unit after the amount's own.
-// The amount alone doesn't settle that, since 999 B and 0.9 KB can be the same.
+// The amount alone doesn't settle that, since 999 B and 0.74 KB can be the same.
 pub data Rounded { amount: Thousandths, is_early: Bool = false }
 
 // Returns the amount that the value's label stands for.

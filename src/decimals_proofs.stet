@@ -77,6 +77,31 @@ pub proof fn more_is_never_further(
   prove can_say(ladder, more, round(ladder, fewer, direction, value))
 }
 
+// A label is within 2 of its unit from its value, since whole counts are always allowed.
+proof fn is_within_two_units(
+  ladder: Ladder,
+  limit: DecimalLimit,
+  direction: Direction,
+  value: Value,
+  at: Size,
+) {
+  spec amount = round(ladder, limit, direction, value)
+
+  require is_position(ladder.units, at, amount) and amount >= 2000 * ladder.units[at].size
+
+  claim distance(value * 1000, amount) <= 2000 * ladder.units[at].size
+
+  size = ladder.units[at].size
+  whole = amount / size / 1000 * 1000
+  prove whole * size <= amount < (whole + 1000) * size and whole >= 2000
+  count_can_be_said(ladder, limit, at, whole - 1000)
+  if is_position(ladder.units, at, (whole + 1000) * size) {
+    count_can_be_said(ladder, limit, at, whole + 1000)
+  } else {
+    count_can_be_said(ladder, limit, at - 1, 1000)
+  }
+}
+
 spec fn is_position(units: [Unit], at: Int, amount: Int) -> Bool {
   0 <= at < units.size
     and (at == units.size - 1 or units[at].size * 1000 <= amount)

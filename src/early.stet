@@ -4,6 +4,51 @@ part of decimals
 // A count of 1000, in thousandths.
 const too_many = 1000 * 1000
 
+// The most that the first carried label may come to, in thousandths of the unit below.
+const furthest_carry = 1100 * 1000
+
+// A unit and the next, with no good label for the values just past 1000 of the first.
+pub data Gap { unit: Unit, next: Unit }
+
+// Finds the smallest two units that are too far apart to carry early.
+pub fn first_gap(ladder: Ladder, limit: DecimalLimit) -> Gap? {
+  claim (result is none) == has_no_gap_from(ladder, limit, 1)
+  claim if result is some(gap) {
+    any at in 1..ladder.units.size {
+      gap == Gap { unit: ladder.units[at], next: ladder.units[at - 1] }
+        and are_too_far_apart(limit, gap.unit.size, gap.next.size)
+        and has_no_gap_from(ladder, limit, at + 1)
+    }
+  }
+
+  units = ladder.units
+  for at in reverse 1..units.size {
+    invariant has_no_gap_from(ladder, limit, at)
+
+    if is_gap(limit, units[at].size, units[at - 1].size) {
+      return Gap { unit: units[at], next: units[at - 1] }
+    }
+  }
+
+  none
+}
+
+fn is_gap(limit: DecimalLimit, size: UnitSize, next_size: UnitSize) -> Bool {
+  claim result == are_too_far_apart(limit, size, next_size)
+
+  threshold = too_many * i128(size)
+  if in_thousandths(next_size) <= threshold { return false }
+
+  // `least` is the first count of the next unit that reaches the threshold.
+  step = limit.step(0)
+  low = (threshold - 1) / next_size / step * step
+  least = low + step
+  prove low * next_size < threshold <= least * next_size and 0 <= low and least <= 1000
+  prove limit.allows(least) and every between in low + 1..least { not limit.allows(between) }
+
+  least * next_size > furthest_carry * i128(size)
+}
+
 pub fn round_early(
   ladder: Ladder,
   limit: DecimalLimit,

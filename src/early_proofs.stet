@@ -71,6 +71,49 @@ pub spec fn in_order(a: Rounded, b: Rounded) -> Bool {
   a.amount < b.amount or (a.amount == b.amount and (b.is_early or not a.is_early))
 }
 
+// Whether the next unit is more than 1000 of a unit, and no count of it that's allowed comes to
+// between 1000 and 1100 of that unit.
+spec fn are_too_far_apart(limit: DecimalLimit, size: Int, next_size: Int) -> Bool {
+  next_size > 1000 * size and not any count in 0..=1000 {
+    limit.allows(count) and 1000 * 1000 * size <= count * next_size <= 1100 * 1000 * size
+  }
+}
+
+// Whether no unit, from the one at `first` down, is too far from the next larger.
+pub spec fn has_no_gap_from(ladder: Ladder, limit: DecimalLimit, first: Int) -> Bool {
+  every at in max(first, 1)..ladder.units.size {
+    not are_too_far_apart(limit, ladder.units[at].size, ladder.units[at - 1].size)
+  }
+}
+
+// **A label whose count is 999 or more is less than 10% off,** if the ladder has no gap.
+pub proof fn long_count_is_close(
+  ladder: Ladder,
+  limit: DecimalLimit,
+  direction: Direction,
+  value: Value,
+) {
+  spec rounded = round_early(ladder, limit, direction, value)
+
+  require has_no_gap_from(ladder, limit, 1) and Quantity.of(rounded, ladder).whole >= 999
+
+  claim distance(value * 1000, rounded.amount) * 10 < value * 1000
+
+  usual = round(ladder, limit, direction, value)
+  at = unit_position(ladder, usual)
+  size = ladder.units[at].size
+  if is_short(ladder, usual) {
+    is_within_two_units(ladder, limit, direction, value, at)
+    prove usual >= 999 * 1000 * size
+  } else {
+    // It's the last count below 1000, which gives way to the next unit by 1100.
+    is_between_labels(ladder, limit, direction, value, at)
+    prove rounded.amount == limit.last_count() * size
+    prove not are_too_far_apart(limit, size, ladder.units[at - 1].size)
+    prove value < 1100 * size
+  }
+}
+
 // **No label that the value may have is closer,** in the chosen direction.
 pub proof fn early_is_closest(
   ladder: Ladder,

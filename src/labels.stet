@@ -88,10 +88,17 @@ pub proof fn counts_stay_below_1000(style: Style, value: Value) {
   claim quantity(style, value).whole < 1000 or quantity(style, value).unit == style.ladder.units[0]
 }
 
+// Whether the style doesn't carry early, and wouldn't be refused if it did.
+spec fn could_carry_early(style: Style) -> Bool {
+  not style.carries_early
+    and style.decimal_limit is some(limit)
+    and decimals.has_no_gap_from(style.ladder, limit, 1)
+}
+
 // **A label whose count is below 1000 is the same when carrying early,** and so is one in the
 // ladder's largest unit.
 pub proof fn short_labels_stay(usual: Style, value: Value) {
-  require usual.decimal_limit is not none and not usual.carries_early
+  require could_carry_early(usual)
 
   spec said = quantity(usual, value)
 
@@ -102,7 +109,7 @@ pub proof fn short_labels_stay(usual: Style, value: Value) {
 
 // **Carrying early never words a value as 0,** unless that's its label anyway.
 pub proof fn carrying_never_gives_0(usual: Style, value: Value) {
-  require usual.decimal_limit is not none and not usual.carries_early
+  require could_carry_early(usual)
   require quantity(usual, value).count() > 0
   claim quantity(Style { ..usual, carries_early: true }, value).count() > 0
 }
@@ -111,6 +118,10 @@ pub proof fn carrying_never_gives_0(usual: Style, value: Value) {
 pub proof fn long_counts_are_close(style: Style, value: Value) {
   require style.carries_early and quantity(style, value).whole >= 999
   claim distance(value * 1000, quantity(style, value).amount()) * 10 < value * 1000
+
+  if style.decimal_limit is some(limit) {
+    decimals.long_count_is_close(style.ladder, limit, style.direction, value)
+  }
 }
 
 // **Values that round alike have one label,** and no other value has it.

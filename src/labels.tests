@@ -1,8 +1,8 @@
 import ./decimals { DecimalLimit }
 import ./rounding { Direction }
 import ./samples {
-  SmallStyle, WideStyle, all_durations, all_limits, carrying_early, style, values_near_carries,
-  with_decimals,
+  SmallStyle, WideStyle, all_durations, all_limits, can_carry_early, carrying_early, style,
+  values_near_carries, with_decimals,
 }
 
 test "rounding up to a whole larger unit moves to that unit" {
@@ -139,8 +139,8 @@ test "a label that's carried early is written like any other with decimals" {
   expect [59_940, 64_800, 86_000].map(value => text(:duration, days, value))
     == ["999 minutes", "0.75 days", "1 day"]
 
-  sizes = carrying_early(style(:size, "B,KB=1110", 1), :digits(2))
-  expect [999, 1000].map(value => text(:size, sizes, value)) == ["999 B", "0.9 KB"]
+  sizes = carrying_early(style(:size, "B,KB=1350", 1), :digits(3))
+  expect [999, 1000].map(value => text(:size, sizes, value)) == ["999 B", "0.74 KB"]
 }
 
 // Reads a label of one part as its reader would.
@@ -158,6 +158,7 @@ test "carrying early changes just the counts of 1000 or more, and keeps the labe
   seed: u16,
 ) {
   wide = sample.style()
+  if not can_carry_early(wide, limit) { return }
   units = wide.ladder.units
   var before = 0
   for value in values_near_carries(units, seed) {
@@ -167,6 +168,7 @@ test "carrying early changes just the counts of 1000 or more, and keeps the labe
     expect count < 1_000_000 or unit == units[0]
     expect count > 0 or unit == units[2]
     expect early == usual or read_quantity(units, usual).0 >= 1_000_000
+    expect count < 999_000 or (count * unit.size - value * 1000).abs() * 10 < value * 1000
     expect count * unit.size >= before
     before = count * unit.size
   }
@@ -179,8 +181,9 @@ test "carrying early, more decimals or digits are never further off" (
   wide = sample.style()
   for value in values_near_carries(wide.ladder.units, seed) {
     for limits in all_limits.chunks(4) {
-      errors =
-        limits.map(limit => (carrying_early(wide, limit).round(value).amount - value * 1000).abs())
+      errors = limits
+        .filter(limit => can_carry_early(wide, limit))
+        .map(limit => (carrying_early(wide, limit).round(value).amount - value * 1000).abs())
       expect errors.reversed().is_sorted()
     }
   }

@@ -12,7 +12,7 @@ must terminate
 import cli
 import io
 import system
-import ./decimals { DecimalLimit, Decimals, Digits }
+import ./decimals { DecimalLimit, Decimals, Digits, Gap, first_gap }
 import ./labels
 import ./ladder { Ladder }
 import ./legacy { Kind, Legacy, Value }
@@ -95,9 +95,14 @@ fn StyleOptions.style(self, kind: Kind) -> Style {
   }
 
   known = Legacy.units(kind)
+  chosen = if @ladder is some(text) { Ladder.parse(text, known) } else { Ladder.of(known) }
   decimal_limit = @decimal_limit()
+  if @carries_early and decimal_limit is some(limit) and first_gap(chosen, limit) is some(gap) {
+    fail gap
+  }
+
   Style {
-    ladder: if @ladder is some(text) { Ladder.parse(text, known) } else { Ladder.of(known) },
+    ladder: chosen,
     parts: if decimal_limit is none { @parts else default_parts(kind) } else { 1 },
     direction: @direction,
     decimal_limit,
@@ -153,6 +158,11 @@ fn main() -> u8 {
   run(command) catch e {
     return match e {
       ladder.Problem(problem) => report_error(2, "--ladder: {problem.message()}")
+      Gap(gap) => report_error(
+        2,
+        "{gap.unit.name} and {gap.next.name} are too far apart for --carry-early. "
+          + "Try more decimals, a unit between them, or leaving out the flag",
+      )
       spans.Mismatch(mismatch) =>
         report_error(1, "a span failed its check at {mismatch.value}, so the report is incomplete")
 

@@ -202,7 +202,7 @@ test "carrying early never makes a larger value read as less, or as 0" with scen
     expect run_command(
       "label duration 59940 60000 60210 --digits 3 --carry-early --ladder minute,day"
     ) == printed(["999 minutes", "999 minutes", "0.7 days"])
-    expect run_command("label size 5000000 6000000 --digits 3 --carry-early --ladder B,GB")
+    expect run_command("label size 1049 1050 --digits 3 --carry-early --ladder B,GB=110000")
       == printed(["999 B", "0.01 GB"])
   })
 }

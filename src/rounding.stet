@@ -28,7 +28,11 @@ pub data Style {
   direction: Direction,
   decimal_limit: DecimalLimit? = none,
   carries_early: Bool = false,
-} where if decimal_limit is none { not carries_early } else { parts == 1 }
+}
+  where match decimal_limit {
+    some(limit) => parts == 1 and (not carries_early or decimals.first_gap(ladder, limit) is none)
+    none => not carries_early
+  }
 
 // Returns what the value's label stands for.
 pub fn Style.round(self, value: Value) -> Rounded {

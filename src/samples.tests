@@ -1,5 +1,5 @@
 // Styles for the tests of several modules.
-import ./decimals { DecimalLimit }
+import ./decimals { DecimalLimit, first_gap }
 import ./ladder { Ladder }
 import ./legacy { Kind, Legacy, Unit, Value }
 import ./rounding { Direction, PartLimit, Style }
@@ -14,6 +14,11 @@ pub fn with_decimals(plain: Style, limit: DecimalLimit) -> Style {
 
 pub fn carrying_early(plain: Style, limit: DecimalLimit) -> Style {
   Style { ..with_decimals(plain, limit), carries_early: true }
+}
+
+// Whether the command takes this ladder with --carry-early.
+pub fn can_carry_early(plain: Style, limit: DecimalLimit) -> Bool {
+  first_gap(plain.ladder, limit) is none
 }
 
 pub const all_durations = "second,minute,hour,day,week,year"
