@@ -184,6 +184,9 @@ that it has left. Then, for every range, ladder and option:
 - A ladder has only the old module's words, in their order, and its sizes rise.
 - In a ladder that's accepted, a unit that's written with no `=` has its old size, and so has the unit
   just before it. A ladder that gives every size is never refused as half resized.
+- A ladder is refused as too far apart only with `--carry-early`, and just when the rule under
+  [Carrying early](#carrying-early) says so.
+- A ladder that's refused gives exit code 2, and nothing on standard output.
 - Every search ends, as long as the old module answers and the output is read. That doesn't say how
   soon: all the durations would take years.
 - No index is out of range and no sum overflows, short of a report with 2^63 spans.
@@ -211,6 +214,7 @@ can't see a label that hides between the values that were asked about.
 - Reading the options, their defaults, which of them are refused together, and that a ladder has the
   units and sizes that were written.
 - That a name alone is accepted wherever it may be, and which units a refusal names.
-- Exit code 2, and what `label` and `old` print.
+- That the default ladders are never too far apart.
+- Exit code 2 for any other fault, and what `label` and `old` print.
 - The wording of the report's notes, such as `(continues below the range)`.
 - How many probes bisection takes.

@@ -142,6 +142,55 @@ test "the largest units are carried into exactly" {
   expect round_early(top, :decimals(3), :up, largest - 1) == usual(i128(largest) * 1000)
 }
 
+// Follows the rule's words, by trying each count of the next unit in turn.
+fn model_first_gap(units: [Unit], limit: DecimalLimit) -> Gap? {
+  rising = units.reversed()
+  for at in 1..rising.size {
+    unit = rising[at - 1]
+    next = rising[at]
+    if next.size <= 1000 * unit.size { continue }
+
+    var count = 0
+    while not model_allows(limit, count) or count * next.size / 1000 < 1000 * unit.size {
+      count += 1
+    }
+
+    if count * next.size > 1100 * unit.size * 1000 { return Gap { unit, next } }
+  }
+
+  none
+}
+
+test "the gap that's found agrees with a search through the next unit's counts" (
+  sample: WideStyle,
+  stretch: u8,
+) {
+  units = sample.style().ladder.units
+  top = Unit { name: "day", size: units[0].size * (Int(stretch) * stretch * 20 + 2) }
+  for ladder in [Ladder.of(units.reversed()), Ladder.of(units.reversed() + [top])] {
+    for limit in all_limits {
+      expect first_gap(ladder, limit) == model_first_gap(ladder.units, limit)
+    }
+  }
+}
+
+test "a count that comes to exactly 1000 or 1100 is near enough, even in the largest units" {
+  size = each(1, Int.max_value() / 1_100_001)
+  for (limit, near) in [
+    (DecimalLimit.decimals(0), 1100),
+    (:digits(1), 1100),
+    (:decimals(1), 11_000),
+    (:digits(3), 110_000),
+    (:decimals(3), 1_100_000),
+  ] {
+    expect first_gap(ladder_of(:size, "B={size},KB={near * size}"), limit) is none
+    expect first_gap(ladder_of(:size, "B={size},KB={near * size + 1}"), limit) is not none
+  }
+
+  expect first_gap(ladder_of(:size, "B={size},KB=10000B"), :decimals(1)) is none
+  expect first_gap(ladder_of(:size, "B={size},KB=9999B"), :decimals(1)) is not none
+}
+
 // Follows the ticket's words, by trying every count of the next unit. Then, as NOTES.md has it, it
 // takes the last count below 1000 if that's better.
 fn model_round_early(

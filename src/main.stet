@@ -94,6 +94,19 @@ fn StyleOptions.style(self, kind: Kind) -> Style {
     }
   }
 
+  // **A ladder is refused as too far apart only with the flag,** and only for a gap that it has.
+  claim if fails Gap { .. } {
+    @carries_early and any first_gap(chosen_ladder, limit) returned some(_) {
+      limit == @decimal_limit()
+        and any Legacy.units(asked) returned units {
+          asked == kind and match @ladder {
+            some(text) => Ladder.parse(text, units) returned chosen_ladder
+            none => chosen_ladder.units == units.reversed()
+          }
+        }
+    }
+  }
+
   known = Legacy.units(kind)
   chosen = if @ladder is some(text) { Ladder.parse(text, known) } else { Ladder.of(known) }
   decimal_limit = @decimal_limit()
@@ -150,6 +163,9 @@ fn main() -> u8 {
 
   // A command that stops early, for any reason, is never taken for a success.
   claim if run failed _ { result != 0 }
+
+  // A ladder that's refused gives exit code 2, and nothing on standard output.
+  claim if StyleOptions.style failed _ { result == 2 and io.write_stdout never called }
 
   // Lost output is never taken for success, or for a failed check.
   claim if io.write_stdout failed _ { result == 101 or result == 141 }

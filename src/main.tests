@@ -239,6 +239,18 @@ test "a ladder is taken if a count comes to 1000 to 1100, or without the flag" w
   })
 }
 
+test "the default ladders are never too far apart" with scenarios {
+  with_tool(() => {
+    for option in [
+      "--decimals 0", "--decimals 1", "--decimals 2", "--decimals 3", "--digits 1", "--digits 2",
+      "--digits 3", "--digits 4",
+    ] {
+      expect run_command("label size 1 {option} --carry-early") == printed(["1 B"])
+      expect run_command("label duration 1 {option} --carry-early") == printed(["1 second"])
+    }
+  })
+}
+
 test "--carry-early needs --decimals or --digits, and old doesn't take it" with scenarios {
   with_tool(() => {
     for command in ["label size 1060000000", "diff size --to 9", "label duration 1 --parts 2"] {
