@@ -33,7 +33,7 @@ of a second, and a thousand years of durations under a second.
 | `--parts N` | How many units a label may span, counting down from its largest | 1 for a size, 2 for a duration |
 | `--decimals N` | One part, whose count may have up to N decimals. N is from 0 to 3 | Whole counts |
 | `--digits N` | One part, whose count may have the decimals that fit in N digits in all. N is from 1 to 4 | Whole counts |
-| `--carry-early` | A count of 1000 or more is given in the next unit. It needs `--decimals` or `--digits` | Off |
+| `--carry-early` | A count of 1000 or more is given in the next unit, or as the last count below 1000 while that's closer. It needs `--decimals` or `--digits` | Off |
 | `--round NAME` | `nearest` (a half goes up), `down` or `up` | `nearest` |
 
     $ out/friendly label size 999499 999500 --ladder B,KB=1000,MB=1000KB
@@ -82,8 +82,8 @@ one decimal, and two minutes with three, which make five million spans.
 
 ### Carrying early
 With `--carry-early`, a label whose count would be 1000 or more is rounded in the ladder's next unit
-instead, where its count may be below 1. Other labels stay as they are, and so do all those in the
-ladder's largest unit.
+instead, where its count may be below 1, unless the last count below 1000 is closer. Other labels stay
+as they are, and so do all those in the ladder's largest unit.
 
     $ out/friendly label size 1060000000 --digits 3
     1011 MB

@@ -1,4 +1,5 @@
-// Carrying early: a count of 1000 or more is given in the next unit, as 0.99 GB for 1011 MB.
+// Carrying early: a count of 1000 or more is given in the next unit, as 0.99 GB for 1011 MB,
+// unless the last count below 1000 is closer.
 part of decimals
 
 // A count of 1000, in thousandths.

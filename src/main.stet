@@ -39,7 +39,9 @@ data StyleOptions {
   parts: PartLimit?,  // how many units a label may span (default: 1 for a size, 2 for a duration)
   decimals: Decimals?,  // use one part, whose count may have up to N decimals, as in 1.5 GB
   digits: Digits?,  // use one part, whose count may have the decimals that fit in N digits in all
-  // give a count of 1000 or more in the next unit, as in 0.99 GB (needs --decimals or --digits)
+  // give a count of 1000 or more in the next unit, as in 0.99 GB, or keep
+  // the last count below 1000 while that's closer in the direction of --round
+  // (needs --decimals or --digits, and refuses units that are too far apart)
   carries_early: Bool,
   direction: Direction = :nearest,  // which way to round
 }

@@ -195,6 +195,13 @@ test "the largest unit's counts may be 1000 or more even so" with scenarios {
   })
 }
 
+test "a value keeps the last count below 1000 while that's the closer label" with scenarios {
+  with_tool(() => {
+    expect run_command("label size 1060000000 1061000000 --digits 2 --carry-early")
+      == printed(["999 MB", "1 GB"])
+  })
+}
+
 test "carrying early never makes a larger value read as less, or as 0" with scenarios {
   with_tool(() => {
     expect run_command("label size 999 1000 1003 1004 --digits 3 --carry-early --round down")
@@ -268,7 +275,8 @@ test "--carry-early needs --decimals or --digits, and old doesn't take it" with 
 test "the help describes carrying early" with scenarios {
   with_tool(() => {
     for command in ["label", "diff"] {
-      expect run_command("{command} --help").stdout.contains("--carry-early")
+      help = run_command("{command} --help").stdout
+      expect help.contains("--carry-early") and help.contains("the last count below 1000")
     }
   })
 }
