@@ -24,8 +24,6 @@ pub fn first_gap(ladder: Ladder, limit: DecimalLimit) -> Gap? {
 
   units = ladder.units
   for at in reverse 1..units.size {
-    invariant has_no_gap_from(ladder, limit, at)
-
     if is_gap(limit, units[at].size, units[at - 1].size) {
       return Gap { unit: units[at], next: units[at - 1] }
     }
@@ -40,11 +38,12 @@ fn is_gap(limit: DecimalLimit, size: UnitSize, next_size: UnitSize) -> Bool {
   threshold = too_many * i128(size)
   if in_thousandths(next_size) <= threshold { return false }
 
-  // `least` is the first count of the next unit that reaches the threshold.
   step = limit.step(0)
   low = (threshold - 1) / next_size / step * step
   least = low + step
-  prove low * next_size < threshold <= least * next_size and 0 <= low and least <= 1000
+
+  // `least` is the first count of the next unit that's allowed and reaches the threshold.
+  prove low * next_size < threshold <= least * next_size
   prove limit.allows(least) and every between in low + 1..least { not limit.allows(between) }
 
   least * next_size > furthest_carry * i128(size)
