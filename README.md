@@ -22,8 +22,12 @@ Sizes are in bytes and durations in seconds, from 0 to 2^63 - 1.
     widest new label: 7 characters, "1000 KB", first at 1023488
 
 Ranges and spans include both ends. `diff` finds the boundaries by bisection, so its time goes by
-the number of labels in the range, at about 100,000 a second. Every size there is takes a twentieth
-of a second, and a thousand years of durations under a second.
+the number of labels in the range. On a machine with 4 cores it went through 30,000 to 80,000 a
+second, and was slowest with decimals, where most labels change. Every size there is took a tenth of
+a second, and a thousand years of durations about a second. A busy machine can take twice as long.
+
+Running many reports at once saves no time. There, 16 reports of those thousand years took 21 to 27
+seconds together, and 17 seconds one after another.
 
 `label` and `diff` take these options:
 
@@ -77,8 +81,8 @@ This goes by the size, and not by how it's written: `B,KB=1024,MB`, `hour,day=24
   that isn't whole takes the old module's plural, as in `0.5 minutes`.
 - The two options can't be used together, or with `--parts` above 1.
 
-Each decimal gives `diff` ten times the labels to list. Every size there is takes about a second with
-one decimal, and two minutes with three, which make five million spans.
+Each decimal gives `diff` ten times the labels to list. Every size there is took a second and a half
+with one decimal, and two and a half minutes with three, which make five million spans.
 
 ### Carrying early
 With `--carry-early`, a label whose count would be 1000 or more is rounded in the ladder's next unit
@@ -120,7 +124,12 @@ three, as 0.012 days is 1036.8 seconds. The default ladders are never refused.
 It exits with 0 whether or not anything changes, with 1 if a span fails its check, and with 2 for a
 wrong command line or a missing part of out/. If its output can't be written, as on a full disk, it
 stops at once with 101, or quietly with 141 after `| head`. It also exits with 101 if the old module
-crashes as it answers.
+crashes as it answers, or can't be started.
+
+A small limit on file size keeps the old module from starting, even if the output isn't a file. Under
+bash's `ulimit -f 512`, `label size 1500` prints no label and exits with 101, and so do `old` and
+`diff`. The message wrongly blames "too many open files". They work under `ulimit -f 600`, which is
+600 KB. Some shells count that limit in blocks of 512 bytes, and need twice the number.
 
 ## What's proved
 **Labels.** These rules are about a label's counts and units, for every ladder, option and value:
