@@ -24,7 +24,8 @@ Sizes are in bytes and durations in seconds, from 0 to 2^63 - 1.
 Ranges and spans include both ends. `diff` finds the boundaries by bisection, so its time goes by
 the number of labels in the range. On a machine with 4 cores it went through 30,000 to 80,000 a
 second, and was slowest with decimals, where most labels change. Every size there is took a tenth of
-a second, and a thousand years of durations about a second. A busy machine can take twice as long.
+a second, and a thousand years of durations about a second. On a busy machine, the rate has
+been as low as 10,000.
 
 Running many reports at once saves no time. There, 16 reports of those thousand years took 21 to 27
 seconds together, and 17 seconds one after another.
