@@ -8,7 +8,13 @@ fn printed(lines: [Str]) -> CommandResult { CommandResult { stdout: lines.join("
 test "old prints today's labels" with scenarios {
   with_tool(() => {
     expect run_command("old size 3145728 1048575") == printed(["3 MB", "1024 KB"])
-    expect run_command("old duration 7199") == printed(["1 hour 60 minutes"])
+    expect run_command("old duration 0 61 7199 63028800 9223372036854775807") == printed([
+      "0 seconds",
+      "1 minute 1 second",
+      "1 hour 60 minutes",
+      "1 year 52 weeks",
+      "292471208677 years 28 weeks",
+    ])
   })
 }
 
@@ -25,6 +31,9 @@ test "label carries, and by default has the old units and number of parts" with 
   with_tool(() => {
     expect run_command("label size 3145728 1048575 1536") == printed(["3 MB", "1 MB", "2 KB"])
     expect run_command("label duration 7199 3725") == printed(["2 hours", "1 hour 2 minutes"])
+    expect run_command("label duration 0 7169 7170 86700 63028799 63028800") == printed([
+      "0 seconds", "1 hour 59 minutes", "2 hours", "1 day", "1 year 52 weeks", "2 years",
+    ])
   })
 }
 
@@ -33,6 +42,10 @@ test "the ladder, the parts and the direction can be chosen" with scenarios {
     expect run_command("label size 999500 --ladder B,KB=1000,MB=1000KB") == printed(["1 MB"])
     expect run_command("label size 1536 --parts 2") == printed(["1 KB 512 B"])
     expect run_command("label duration 7199 --round down") == printed(["1 hour 59 minutes"])
+
+    options = "--ladder minute,hour,day=8hour --parts 3 --round down"
+    expect run_command("label duration 59 28860 100000 {options}")
+      == printed(["0 minutes", "1 day 1 minute", "3 days 3 hours 46 minutes"])
   })
 }
 
@@ -202,6 +215,13 @@ test "a value keeps the last count below 1000 while that's the closer label" wit
   })
 }
 
+test "of two labels for one amount, a value that has reached 1000 is carried" with scenarios {
+  with_tool(() => {
+    expect run_command("label size 999 1000 1006 --ladder B,KB=1350 --digits 3 --carry-early")
+      == printed(["999 B", "0.74 KB", "0.75 KB"])
+  })
+}
+
 test "carrying early never makes a larger value read as less, or as 0" with scenarios {
   with_tool(() => {
     expect run_command("label size 999 1000 1003 1004 --digits 3 --carry-early --round down")
@@ -351,6 +371,14 @@ test "a span is cut at the ends of the range, and says that it goes on" with sce
       "7180..7180: 1 hour 60 minutes -> 2 hours (continues below and above the range)",
       "spans: 1",
       "values that change: 1 of 1",
+      `widest old label: 17 characters, "1 hour 60 minutes", first at 7180`,
+      `widest new label: 7 characters, "2 hours", first at 7180`,
+    ])
+
+    expect run_command("diff duration --from 7180 --to 7190") == printed([
+      "7180..7190: 1 hour 60 minutes -> 2 hours (continues below and above the range)",
+      "spans: 1",
+      "values that change: 11 of 11",
       `widest old label: 17 characters, "1 hour 60 minutes", first at 7180`,
       `widest new label: 7 characters, "2 hours", first at 7180`,
     ])
