@@ -1,7 +1,6 @@
-import ./legacy { Kind, Legacy }
-import ./samples { SmallStyle, WideStyle, all_durations, all_limits, values_near_carries }
-
-fn ladder_of(kind: Kind, units: Str) -> Ladder { Ladder.parse(units, Legacy.units(kind)) }
+import ./samples {
+  SmallStyle, WideStyle, all_durations, all_limits, ladder_of, values_near_carries,
+}
 
 test "a value goes to the closest count in the chosen direction, and a half goes up" {
   sizes = ladder_of(:size, "B,KB")
@@ -89,11 +88,11 @@ test "it agrees with a search through the counts of every unit" (sample: SmallSt
 }
 
 test "with no decimals, it rounds as one part does" (sample: SmallStyle, value: Value) {
-  one_part = SmallStyle { ..sample, parts: 1 }.style()
+  small = sample.style()
   limit = each(DecimalLimit.decimals(0), DecimalLimit.digits(1))
   for tried in [value, value % 128] {
-    expect round(one_part.ladder, limit, one_part.direction, tried)
-      == one_part.round_to_parts(tried) * 1000
+    expect round(small.ladder, limit, small.direction, tried)
+      == rounding.round_to_parts(small.ladder, 1, small.direction, tried) * 1000
   }
 }
 

@@ -1,21 +1,43 @@
 // The new labels: the new rounding, in the old module's words.
 import ./answers { Answers }
-import ./decimals { Quantity, is_allowed, is_allowed_early }
-import ./ladder { descends }
+import ./decimals { DecimalLimit, Quantity, is_allowed, is_allowed_early }
+import ./ladder { Ladder, descends }
 import ./legacy { Kind, Legacy, Part, Unit, Value }
-import ./rounding { Amount, Style, can_say, distance, is_as_good }
+import ./rounding {
+  Amount, Direction, PartLimit, Style, can_say, distance, is_as_good, round_to_parts,
+}
+
+// A label's counts and units, before they're put into words.
+type Counts = parts(List<Part>) | quantity(Quantity)
+
+// What the label stands for, in thousandths.
+spec fn Counts.amount(self) -> Int {
+  match self {
+    :parts(whole) => stands_for(whole) * 1000
+    :quantity(said) => said.amount()
+  }
+}
+
+fn counts(style: Style, value: Value) -> Counts {
+  // So what's claimed of `parts` and of `quantity` holds of the label that's printed.
+  claim match style.form {
+    :whole_parts(limit) => result == :parts(parts(style.ladder, limit, style.direction, value))
+    :with_decimals(_) | :carried_early(_) => result == :quantity(quantity(style, value))
+  }
+
+  match style.form {
+    :whole_parts(limit) => :parts(parts(style.ladder, limit, style.direction, value))
+    :with_decimals(_) | :carried_early(_) => :quantity(quantity(style, value))
+  }
+}
 
 pub fn text(kind: Kind, style: Style, value: Value) -> Text {
   // **The words are the old module's,** for just these counts and units.
-  claim if style.decimal_limit is none {
-    Legacy.words(kind, parts(style, value)) returned result
-  } else if quantity(style, value).thousandths == 0 {
-    Legacy.words(kind, whole_part(quantity(style, value))) returned result
-  } else {
-    any Legacy.plural(asked, unit) returned word {
-      asked == kind
-        and unit == quantity(style, value).unit
-        and result == with_word(quantity(style, value), word)
+  claim match counts(style, value) {
+    :parts(whole) => Legacy.words(kind, whole) returned result
+    :quantity(said) if said.thousandths == 0 => Legacy.words(kind, whole_part(said)) returned result
+    :quantity(said) => any Legacy.plural(asked, unit) returned word {
+      asked == kind and unit == said.unit and result == with_word(said, word)
     }
   }
 
@@ -23,12 +45,13 @@ pub fn text(kind: Kind, style: Style, value: Value) -> Text {
     if answers.were_given(kind) { result == new_label(answers, style, value) }
   }
 
-  if style.decimal_limit is none { return Legacy.words(kind, parts(style, value)) }
-  said = quantity(style, value)
-  if said.thousandths == 0 { return Legacy.words(kind, whole_part(said)) }
+  match counts(style, value) {
+    :parts(whole) => Legacy.words(kind, whole)
+    :quantity(said) if said.thousandths == 0 => Legacy.words(kind, whole_part(said))
 
-  // The old module only takes whole counts, so here it supplies just the word.
-  with_word(said, Legacy.plural(kind, said.unit))
+    // The old module only takes whole counts, so here it supplies just the word.
+    :quantity(said) => with_word(said, Legacy.plural(kind, said.unit))
+  }
 }
 
 fn whole_part(said: Quantity) -> List<Part> { [Part { count: said.whole, unit: said.unit }] }
@@ -38,10 +61,11 @@ fn with_word(said: Quantity, word: Str) -> Text { "{said.count_text()} {word}" }
 // What `text` would return, whether or not it's called.
 pub spec fn new_label(answers: Answers, style: Style, value: Value) -> Text {
   opaque
-  if style.decimal_limit is none { return answers.words_for(parts(style, value)) }
-  said = quantity(style, value)
-  if said.thousandths == 0 { return answers.words_for(whole_part(said)) }
-  with_word(said, answers.plural(said.unit))
+  match counts(style, value) {
+    :parts(whole) => answers.words_for(whole)
+    :quantity(said) if said.thousandths == 0 => answers.words_for(whole_part(said))
+    :quantity(said) => with_word(said, answers.plural(said.unit))
+  }
 }
 
 pub spec fn changes(answers: Answers, style: Style, value: Value) -> Bool {
@@ -59,79 +83,73 @@ pub spec fn words_tell_apart(answers: Answers, style: Style) -> Bool {
 // **A larger value never gets a label that stands for a smaller amount.**
 pub proof fn larger_never_reads_smaller(style: Style, smaller: Value, larger: Value) {
   require smaller <= larger
-  claim if style.decimal_limit is none {
-    stands_for(parts(style, smaller)) <= stands_for(parts(style, larger))
-  } else {
-    quantity(style, smaller).amount() <= quantity(style, larger).amount()
-  }
+  claim counts(style, smaller).amount() <= counts(style, larger).amount()
 
   rounding.larger_is_never_less(style, smaller, larger)
 }
 
 // **With decimals, no label that's allowed is closer,** in the chosen direction.
-pub proof fn no_allowed_label_is_closer(style: Style, value: Value, other: Quantity) {
-  require may_have(style, value, other)
+pub proof fn no_allowed_label_is_closer(
+  style: Style,
+  limit: DecimalLimit,
+  value: Value,
+  other: Quantity,
+) {
+  require style.form == :with_decimals(limit) and may_have(style, value, other)
   claim is_as_good(style.direction, value * 1000, quantity(style, value).amount(), other.amount())
 
-  if style.decimal_limit is some(limit) {
-    if style.carries_early {
-      decimals.early_is_closest(style.ladder, limit, style.direction, value, other)
-    } else {
-      division_is_unique(other.amount(), other.unit.size, other.count(), 0)
-    }
-  }
+  division_is_unique(other.amount(), other.unit.size, other.count(), 0)
+}
+
+// **Carrying early, no label that's allowed is closer either.**
+pub proof fn no_early_label_is_closer(
+  style: Style,
+  limit: DecimalLimit,
+  value: Value,
+  other: Quantity,
+) {
+  require style.form == :carried_early(limit) and may_have(style, value, other)
+  claim is_as_good(style.direction, value * 1000, quantity(style, value).amount(), other.amount())
+
+  decimals.early_is_closest(style.ladder, limit, style.direction, value, other)
 }
 
 // **Carrying early, no count is 1000 or more,** except in the ladder's largest unit.
 pub proof fn counts_stay_below_1000(style: Style, value: Value) {
-  require style.carries_early
+  require style.form is :carried_early(_)
   claim quantity(style, value).whole < 1000 or quantity(style, value).unit == style.ladder.units[0]
-}
-
-// Whether the style doesn't carry early, and wouldn't be refused if it did.
-spec fn could_carry_early(style: Style) -> Bool {
-  not style.carries_early
-    and style.decimal_limit is some(limit)
-    and decimals.has_no_gap_from(style.ladder, limit, 1)
 }
 
 // **A label whose count is below 1000 is the same when carrying early,** and so is one in the
 // ladder's largest unit.
-pub proof fn short_labels_stay(usual: Style, value: Value) {
-  require could_carry_early(usual)
+pub proof fn short_labels_stay(usual: Style, limit: DecimalLimit, value: Value) {
+  require usual.form == :with_decimals(limit) and decimals.has_no_gap_from(usual.ladder, limit, 1)
 
   spec said = quantity(usual, value)
 
   require said.whole < 1000 or said.unit == usual.ladder.units[0]
 
-  claim quantity(Style { ..usual, carries_early: true }, value) == said
+  claim quantity(Style { ..usual, form: :carried_early(limit) }, value) == said
 }
 
 // **Carrying early never words a value as 0,** unless that's its label anyway.
-pub proof fn carrying_never_gives_0(usual: Style, value: Value) {
-  require could_carry_early(usual)
+pub proof fn carrying_never_gives_0(usual: Style, limit: DecimalLimit, value: Value) {
+  require usual.form == :with_decimals(limit) and decimals.has_no_gap_from(usual.ladder, limit, 1)
   require quantity(usual, value).count() > 0
-  claim quantity(Style { ..usual, carries_early: true }, value).count() > 0
+  claim quantity(Style { ..usual, form: :carried_early(limit) }, value).count() > 0
 }
 
 // **Carrying early, a label never sticks at 999.** With that count or more, it's less than 10% off.
-pub proof fn long_counts_are_close(style: Style, value: Value) {
-  require style.carries_early and quantity(style, value).whole >= 999
+pub proof fn long_counts_are_close(style: Style, limit: DecimalLimit, value: Value) {
+  require style.form == :carried_early(limit) and quantity(style, value).whole >= 999
   claim distance(value * 1000, quantity(style, value).amount()) * 10 < value * 1000
 
-  if style.decimal_limit is some(limit) {
-    decimals.long_count_is_close(style.ladder, limit, style.direction, value)
-  }
+  decimals.long_count_is_close(style.ladder, limit, style.direction, value)
 }
 
 // **Values that round alike have one label,** and no other value has it.
 pub proof fn one_label_for_each_amount(style: Style, a: Value, b: Value) {
-  claim (style.round(a) == style.round(b))
-    == if style.decimal_limit is none {
-      parts(style, a) == parts(style, b)
-    } else {
-      quantity(style, a) == quantity(style, b)
-    }
+  claim (style.round(a) == style.round(b)) == (counts(style, a) == counts(style, b))
 }
 
 // So where two values round alike, all that lie between them have one label.
@@ -148,7 +166,7 @@ pub proof fn one_label_between(answers: Answers, style: Style, first: Value, las
 
 // The one part of a label that may have decimals.
 fn quantity(style: Style, value: Value) -> Quantity {
-  proved require style.decimal_limit is not none
+  proved require style.form is :with_decimals(_) | :carried_early(_)
   claim result.amount() == style.round(value).amount
 
   // **It has no more decimals than were asked for, and a whole larger unit moves to that unit.**
@@ -157,39 +175,38 @@ fn quantity(style: Style, value: Value) -> Quantity {
   Quantity.of(style.round(value), style.ladder)
 }
 
-// Whether a style with decimals allows the value this label.
+// Whether the style allows the value this label with decimals.
 pub spec fn may_have(style: Style, value: Value, label: Quantity) -> Bool {
-  style.decimal_limit is some(limit)
-    and if style.carries_early {
-      is_allowed_early(style.ladder, limit, value, label.unit, label.count())
-    } else {
-      is_allowed(style.ladder, limit, label.unit, label.count())
-    }
+  match style.form {
+    :whole_parts(_) => false
+    :with_decimals(limit) => is_allowed(style.ladder, limit, label.unit, label.count())
+    :carried_early(limit) => is_allowed_early(style.ladder, limit, value, label.unit, label.count())
+  }
 }
 
 // As in the old labels, a unit with a count of 0 is left out, unless there's nothing else to show.
-fn parts(style: Style, value: Value) -> List<Part> {
+fn parts(ladder: Ladder, limit: PartLimit, direction: Direction, value: Value) -> List<Part> {
   claim never panics except ["deep recursion"]  // `split` goes one level deeper for each unit.
   claim terminates
-  claim stands_for(result) == style.round_to_parts(value)
-  claim 1 <= result.size <= style.parts
-  claim every part in result { style.ladder.units.has(part.unit) }
+
+  spec total = round_to_parts(ladder, limit, direction, value)
+  claim stands_for(result) == total
+  claim 1 <= result.size <= limit
+  claim every part in result { ladder.units.has(part.unit) }
 
   // **Rounding up to a whole larger unit moves to that unit.**
-  claim is_carried(result, style.ladder.units)
+  claim is_carried(result, ladder.units)
 
   // **There's no `2 hours 0 minutes` or `1 hour 1 hour`.** Only an amount of 0 has a count of 0.
-  claim if style.round_to_parts(value) > 0 { is_tidy(result) }
+  claim if total > 0 { is_tidy(result) }
   claim every i in 0..result.size {
     every j in i + 1..result.size { result[i].unit.name != result[j].unit.name }
   }
 
-  claim if style.round_to_parts(value) == 0 {
-    result.size == 1 and style.ladder.units.last() == result[0].unit
-  }
+  claim if total == 0 { result.size == 1 and ladder.units.last() == result[0].unit }
 
-  units = style.ladder.units
-  amount = style.round_to_parts(value)
+  units = ladder.units
+  amount = round_to_parts(ladder, limit, direction, value)
   if amount == 0 { return [Part { count: 0, unit: units[units.size - 1] }] }
   split(amount, units)
 }
@@ -204,10 +221,10 @@ fn split(amount: Amount, units: [Unit]) -> List<Part> {
   claim is_tidy(result)
   claim every i in 0..result.size { stands_for(result[i..]) <= amount }
   claim if amount == 0 { result.is_empty() }
-  claim every style: Style {
-    every shown in 0..=style.parts {
-      if can_say(style, units, shown, amount) {
-        stands_for(result) == amount and result.size <= style.parts - shown
+  claim every limit: PartLimit {
+    every shown in 0..=limit {
+      if can_say(limit, units, shown, amount) {
+        stands_for(result) == amount and result.size <= limit - shown
       }
     }
   }

@@ -1,5 +1,3 @@
-import ./decimals { DecimalLimit }
-import ./rounding { Direction }
 import ./samples {
   SmallStyle, WideStyle, all_durations, all_limits, can_carry_early, carrying_early, style,
   values_near_carries, with_decimals,
@@ -52,8 +50,9 @@ test "the words say the rounded amount, in few enough parts, fully carried" (sam
   small = sample.style()
   for value in 0..260 {
     said = read_back(small, text(:duration, small, value))
-    expect said.sum(part => part.0) == small.round_to_parts(value)
-    expect said.size <= small.parts
+    expect said.sum(part => part.0)
+      == round_to_parts(small.ladder, sample.parts, small.direction, value)
+    expect said.size <= sample.parts
     expect said.size == 1 or said.all(part => part.0 > 0)
     expect every at in 1..said.size { said[at - 1].1 > said[at].1 }
     for at, (_, size) in said {
@@ -126,7 +125,7 @@ test "a label with decimals is allowed, and says the rounded amount" (
 }
 
 test "with no decimals, a label is as it is with one part" (sample: SmallStyle) {
-  one_part = Style { ..sample.style(), parts: 1 }
+  one_part = SmallStyle { ..sample, parts: 1 }.style()
   for value in 0..130 {
     expected = text(:duration, one_part, value)
     expect text(:duration, with_decimals(one_part, :decimals(0)), value) == expected

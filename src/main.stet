@@ -17,7 +17,7 @@ import ./labels
 import ./ladder { Ladder }
 import ./legacy { Kind, Legacy, Value }
 import ./report
-import ./rounding { Direction, PartLimit, Style }
+import ./rounding { Direction, Form, PartLimit, Style }
 import ./spans { Span }
 import ./stretches { Range }
 
@@ -71,6 +71,24 @@ table default_parts(kind: Kind) -> PartLimit {
   :duration => 2
 }
 
+fn StyleOptions.form(self, kind: Kind) -> Form {
+  claim (result is :carried_early(_)) == @carries_early
+  claim if @decimals is some(most) {
+    result == :with_decimals(:decimals(most)) or result == :carried_early(:decimals(most))
+  }
+
+  claim if @digits is some(most) {
+    result == :with_decimals(:digits(most)) or result == :carried_early(:digits(most))
+  }
+
+  claim if @decimals is none and @digits is none {
+    result == :whole_parts(@parts else default_parts(kind))
+  }
+
+  limit = @decimal_limit() else return :whole_parts(@parts else default_parts(kind))
+  if @carries_early { :carried_early(limit) } else { :with_decimals(limit) }
+}
+
 fn StyleOptions.decimal_limit(self) -> DecimalLimit? {
   if @decimals is some(most) { return :decimals(most) }
   :digits(try @digits)
@@ -78,13 +96,7 @@ fn StyleOptions.decimal_limit(self) -> DecimalLimit? {
 
 fn StyleOptions.style(self, kind: Kind) -> Style {
   claim if succeeds {
-    result.direction == @direction and result.carries_early == @carries_early
-  }
-
-  claim if succeeds and @decimals is some(most) { result.decimal_limit == :decimals(most) }
-  claim if succeeds and @digits is some(most) { result.decimal_limit == :digits(most) }
-  claim if succeeds and @decimals is none and @digits is none {
-    result.decimal_limit is none and result.parts == (@parts else default_parts(kind))
+    result.direction == @direction and result.form == @form(kind)
   }
 
   claim if succeeds {
@@ -111,18 +123,9 @@ fn StyleOptions.style(self, kind: Kind) -> Style {
 
   known = Legacy.units(kind)
   chosen = if @ladder is some(text) { Ladder.parse(text, known) } else { Ladder.of(known) }
-  decimal_limit = @decimal_limit()
-  if @carries_early and decimal_limit is some(limit) and first_gap(chosen, limit) is some(gap) {
-    fail gap
-  }
-
-  Style {
-    ladder: chosen,
-    parts: if decimal_limit is none { @parts else default_parts(kind) } else { 1 },
-    direction: @direction,
-    decimal_limit,
-    carries_early: @carries_early,
-  }
+  form = @form(kind)
+  if form is :carried_early(limit) and first_gap(chosen, limit) is some(gap) { fail gap }
+  Style { ladder: chosen, form, direction: @direction }
 }
 
 fn run(command: Command) {

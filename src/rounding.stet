@@ -22,24 +22,24 @@ pub fn Direction.goes_up(self, rest: i128, step: i128) -> Bool {
 // How many units a label may span, counting down from the largest that it has.
 pub type PartLimit = Int where it >= 1
 
-pub data Style {
-  ladder: Ladder,
-  parts: PartLimit,
-  direction: Direction,
-  decimal_limit: DecimalLimit? = none,
-  carries_early: Bool = false,
-}
-  where match decimal_limit {
-    some(limit) => parts == 1 and (not carries_early or decimals.first_gap(ladder, limit) is none)
-    none => not carries_early
+// A label has whole parts, as in 1 GB 512 MB, or one part with decimals, as in 1.5 GB, or one part
+// with decimals that's carried early, as in 0.99 GB.
+pub type Form = whole_parts(PartLimit) | with_decimals(DecimalLimit) | carried_early(DecimalLimit)
+
+pub data Style { ladder: Ladder, form: Form, direction: Direction }
+  where match form {
+    :whole_parts(_) | :with_decimals(_) => true
+    :carried_early(limit) => decimals.first_gap(ladder, limit) is none
   }
 
 // Returns what the value's label stands for.
 pub fn Style.round(self, value: Value) -> Rounded {
-  match @decimal_limit {
-    some(limit) if @carries_early => decimals.round_early(@ladder, limit, @direction, value)
-    some(limit) => Rounded { amount: decimals.round(@ladder, limit, @direction, value) }
-    none => Rounded { amount: @round_to_parts(value) * 1000 }
+  match @form {
+    :whole_parts(limit) => Rounded {
+      amount: round_to_parts(@ladder, limit, @direction, value) * 1000,
+    }
+    :with_decimals(limit) => Rounded { amount: decimals.round(@ladder, limit, @direction, value) }
+    :carried_early(limit) => decimals.round_early(@ladder, limit, @direction, value)
   }
 }
 
@@ -50,25 +50,30 @@ pub type Amount = i128
 const out_of_reach: Amount = 1 << 64
 
 // Rounds to a whole number of each unit.
-pub fn Style.round_to_parts(self, value: Value) -> Amount {
-  claim result == rounded(self, value)
-  claim result >= 0 and can_say(self, @ladder.units, 0, result) by {
-    rest_can_be_said(self, @ladder.units, 0, value, out_of_reach)
+pub fn round_to_parts(
+  ladder: Ladder,
+  limit: PartLimit,
+  direction: Direction,
+  value: Value,
+) -> Amount {
+  claim result == rounded(ladder, limit, direction, value)
+  claim result >= 0 and can_say(limit, ladder.units, 0, result) by {
+    rest_can_be_said(limit, direction, ladder.units, 0, value, out_of_reach)
   }
 
   // The count of the largest unit fits in an Int, even where the amount doesn't.
-  claim result / @ladder.units[0].size <= Int.max_value()
+  claim result / ladder.units[0].size <= Int.max_value()
 
   // `below` is the most that the units so far can say without passing the value, and the next thing
   // that they can say is `step` above it.
   var below: Amount = 0, step = out_of_reach, shown = 0
-  for at, unit in @ladder.units {
+  for at, unit in ladder.units {
     invariant 0 <= below <= value < below + step and step <= out_of_reach
-    invariant 0 <= shown <= @parts and (shown > 0) == (below > 0)
-    invariant rounded(self, value)
-      == below + rounded_rest(self, @ladder.units[at..], shown, value - below, step)
+    invariant 0 <= shown <= limit and (shown > 0) == (below > 0)
+    invariant rounded(ladder, limit, direction, value)
+      == below + rounded_rest(limit, direction, ladder.units[at..], shown, value - below, step)
 
-    if shown == @parts { break }
+    if shown == limit { break }
     whole = (value - below) / unit.size * unit.size
     below += whole
 
@@ -77,5 +82,5 @@ pub fn Style.round_to_parts(self, value: Value) -> Amount {
     if below > 0 { shown += 1 }
   }
 
-  if @direction.goes_up(value - below, step) { below + step } else { below }
+  if direction.goes_up(value - below, step) { below + step } else { below }
 }

@@ -1,4 +1,4 @@
-// What's proved of `Style.round_to_parts`. None of this is built.
+// What's proved of `round_to_parts`. None of this is built.
 part of rounding
 
 // **A larger value never gets a smaller amount.**
@@ -7,30 +7,37 @@ pub proof fn larger_is_never_less(style: Style, smaller: Value, larger: Value) {
   claim style.round(smaller).amount <= style.round(larger).amount
   claim decimals.in_order(style.round(smaller), style.round(larger))
 
-  match style.decimal_limit {
-    some(limit) if style.carries_early =>
-      decimals.early_keeps_order(style.ladder, limit, style.direction, smaller, larger)
-    some(limit) => decimals.keeps_order(style.ladder, limit, style.direction, smaller, larger)
-    none => rest_keeps_order(style, style.ladder.units, 0, smaller, larger, out_of_reach)
+  Style { ladder, form, direction } = style
+  match form {
+    :whole_parts(limit) =>
+      rest_keeps_order(limit, direction, ladder.units, 0, smaller, larger, out_of_reach)
+    :with_decimals(limit) => decimals.keeps_order(ladder, limit, direction, smaller, larger)
+    :carried_early(limit) => decimals.early_keeps_order(ladder, limit, direction, smaller, larger)
   }
 }
 
 // **The amount is the closest that the ladder can say,** in the chosen direction. Between two that
 // are equally near, it's the larger.
-pub proof fn nothing_is_closer(style: Style, value: Value, other: Int) {
-  require other >= 0 and can_say(style, style.ladder.units, 0, other)
-  claim is_as_good(style.direction, value, style.round_to_parts(value), other)
+pub proof fn nothing_is_closer(
+  ladder: Ladder,
+  limit: PartLimit,
+  direction: Direction,
+  value: Value,
+  other: Int,
+) {
+  require other >= 0 and can_say(limit, ladder.units, 0, other)
+  claim is_as_good(direction, value, round_to_parts(ladder, limit, direction, value), other)
 
-  rest_is_closest(style, style.ladder.units, 0, value, out_of_reach, other)
+  rest_is_closest(limit, direction, ladder.units, 0, value, out_of_reach, other)
 }
 
-// Whether the units make up the amount exactly, each taking all that it can, before the style's
+// Whether the units make up the amount exactly, each taking all that it can, before the limit's
 // parts run out. `shown` parts are already used.
-pub spec fn can_say(style: Style, units: [Unit], shown: Int, amount: Int) -> Bool {
+pub spec fn can_say(limit: PartLimit, units: [Unit], shown: Int, amount: Int) -> Bool {
   if amount == 0 { return true }
-  if units.size == 0 or shown == style.parts { return false }
+  if units.size == 0 or shown == limit { return false }
   is_counted = shown > 0 or amount >= units[0].size
-  can_say(style, units[1..], if is_counted { shown + 1 } else { 0 }, amount % units[0].size)
+  can_say(limit, units[1..], if is_counted { shown + 1 } else { 0 }, amount % units[0].size)
 }
 
 pub spec fn is_as_good(direction: Direction, value: Int, chosen: Int, other: Int) -> Bool {
@@ -44,16 +51,23 @@ pub spec fn is_as_good(direction: Direction, value: Int, chosen: Int, other: Int
 
 pub spec fn distance(a: Int, b: Int) -> Int { max(a - b, b - a) }
 
-// `Style.round_to_parts`'s loop as a recursion, so that the lemmas can follow it unit by unit.
-pub spec fn rounded(style: Style, value: Int) -> Int {
-  rounded_rest(style, style.ladder.units, 0, value, out_of_reach)
+// `round_to_parts`'s loop as a recursion, so that the lemmas can follow it unit by unit.
+pub spec fn rounded(ladder: Ladder, limit: PartLimit, direction: Direction, value: Int) -> Int {
+  rounded_rest(limit, direction, ladder.units, 0, value, out_of_reach)
 }
 
-spec fn rounded_rest(style: Style, units: [Unit], shown: Int, rest: Int, step: Int) -> Int {
+spec fn rounded_rest(
+  limit: PartLimit,
+  direction: Direction,
+  units: [Unit],
+  shown: Int,
+  rest: Int,
+  step: Int,
+) -> Int {
   claim if 0 <= rest < step { 0 <= result <= step }
 
-  if units.size == 0 or shown == style.parts {
-    return match style.direction {
+  if units.size == 0 or shown == limit {
+    return match direction {
       :nearest => if 2 * rest >= step { step } else { 0 }
       :down => 0
       :up => if rest > 0 { step } else { 0 }
@@ -63,7 +77,8 @@ spec fn rounded_rest(style: Style, units: [Unit], shown: Int, rest: Int, step: I
   size = units[0].size
   whole = rest / size * size
   whole + rounded_rest(
-    style,
+    limit,
+    direction,
     units[1..],
     shown_after(shown, whole),
     rest - whole,
@@ -76,16 +91,26 @@ spec fn shown_after(shown: Int, whole: Int) -> Int {
   if shown > 0 or whole > 0 { shown + 1 } else { 0 }
 }
 
-proof fn rest_keeps_order(style: Style, units: [Unit], shown: Int, a: Int, b: Int, step: Int) {
+proof fn rest_keeps_order(
+  limit: PartLimit,
+  direction: Direction,
+  units: [Unit],
+  shown: Int,
+  a: Int,
+  b: Int,
+  step: Int,
+) {
   require 0 <= a <= b < step
-  claim rounded_rest(style, units, shown, a, step) <= rounded_rest(style, units, shown, b, step)
+  claim rounded_rest(limit, direction, units, shown, a, step)
+    <= rounded_rest(limit, direction, units, shown, b, step)
 
-  if units.size > 0 and shown != style.parts {
+  if units.size > 0 and shown != limit {
     size = units[0].size
     whole = a / size * size
     if a / size == b / size {
       rest_keeps_order(
-        style,
+        limit,
+        direction,
         units[1..],
         shown_after(shown, whole),
         a - whole,
@@ -101,7 +126,8 @@ proof fn rest_keeps_order(style: Style, units: [Unit], shown: Int, a: Int, b: In
 
 // The step's end belongs to a larger unit, and so does anything outside the step.
 proof fn rest_is_closest(
-  style: Style,
+  limit: PartLimit,
+  direction: Direction,
   units: [Unit],
   shown: Int,
   rest: Int,
@@ -109,14 +135,15 @@ proof fn rest_is_closest(
   other: Int,
 ) {
   require 0 <= rest < step
-  require other <= 0 or other >= step or can_say(style, units, shown, other)
-  claim is_as_good(style.direction, rest, rounded_rest(style, units, shown, rest, step), other)
+  require other <= 0 or other >= step or can_say(limit, units, shown, other)
+  claim is_as_good(direction, rest, rounded_rest(limit, direction, units, shown, rest, step), other)
 
-  if units.size > 0 and shown != style.parts {
+  if units.size > 0 and shown != limit {
     size = units[0].size
     whole = rest / size * size
     rest_is_closest(
-      style,
+      limit,
+      direction,
       units[1..],
       shown_after(shown, whole),
       rest - whole,
@@ -126,17 +153,25 @@ proof fn rest_is_closest(
   }
 }
 
-proof fn rest_can_be_said(style: Style, units: [Unit], shown: Int, rest: Int, step: Int) {
+proof fn rest_can_be_said(
+  limit: PartLimit,
+  direction: Direction,
+  units: [Unit],
+  shown: Int,
+  rest: Int,
+  step: Int,
+) {
   require 0 <= rest < step
 
-  spec amount = rounded_rest(style, units, shown, rest, step)
-  claim amount == step or can_say(style, units, shown, amount)
+  spec amount = rounded_rest(limit, direction, units, shown, rest, step)
+  claim amount == step or can_say(limit, units, shown, amount)
 
-  if units.size > 0 and shown != style.parts {
+  if units.size > 0 and shown != limit {
     size = units[0].size
     whole = rest / size * size
     rest_can_be_said(
-      style,
+      limit,
+      direction,
       units[1..],
       shown_after(shown, whole),
       rest - whole,

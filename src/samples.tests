@@ -4,16 +4,18 @@ import ./ladder { Ladder }
 import ./legacy { Kind, Legacy, Unit, Value }
 import ./rounding { Direction, PartLimit, Style }
 
+pub fn ladder_of(kind: Kind, units: Str) -> Ladder { Ladder.parse(units, Legacy.units(kind)) }
+
 pub fn style(kind: Kind, units: Str, parts: PartLimit, direction: Direction = :nearest) -> Style {
-  Style { ladder: Ladder.parse(units, Legacy.units(kind)), parts, direction }
+  Style { ladder: ladder_of(kind, units), form: :whole_parts(parts), direction }
 }
 
 pub fn with_decimals(plain: Style, limit: DecimalLimit) -> Style {
-  Style { ..plain, parts: 1, decimal_limit: limit }
+  Style { ..plain, form: :with_decimals(limit) }
 }
 
 pub fn carrying_early(plain: Style, limit: DecimalLimit) -> Style {
-  Style { ..with_decimals(plain, limit), carries_early: true }
+  Style { ..plain, form: :carried_early(limit) }
 }
 
 // Whether the command takes this ladder with --carry-early.
@@ -48,7 +50,7 @@ pub fn SmallStyle.style(self) -> Style {
     units.push(Unit { name, size })
   }
 
-  Style { ladder: Ladder.of(units), parts: @parts, direction: @direction }
+  Style { ladder: Ladder.of(units), form: :whole_parts(@parts), direction: @direction }
 }
 
 type Smallest = Int where 1 <= it <= 40
@@ -64,7 +66,7 @@ pub fn WideStyle.style(self) -> Style {
     units.push(Unit { name, size: units[at].size * (995 + @ratios[at]) + @extra })
   }
 
-  Style { ladder: Ladder.of(units), parts: 1, direction: @direction }
+  Style { ladder: Ladder.of(units), form: :whole_parts(1), direction: @direction }
 }
 
 // Values on each side of 1000 of each unit, of 1 of it, and between those.
