@@ -3,9 +3,8 @@ import ./answers { Answers }
 import ./decimals { DecimalLimit, Quantity, is_allowed, is_allowed_early }
 import ./ladder { Ladder, descends }
 import ./legacy { Kind, Legacy, Part, Unit, Value }
-import ./rounding {
-  Amount, Direction, PartLimit, Style, can_say, distance, is_as_good, round_to_parts,
-}
+import ./rounding { Amount, Direction, PartLimit, can_say, distance, is_as_good, round_to_parts }
+import ./styles { Style }
 
 // A label's counts and units, before they're put into words.
 type Counts = parts(List<Part>) | quantity(Quantity)
@@ -85,7 +84,7 @@ pub proof fn larger_never_reads_smaller(style: Style, smaller: Value, larger: Va
   require smaller <= larger
   claim counts(style, smaller).amount() <= counts(style, larger).amount()
 
-  rounding.larger_is_never_less(style, smaller, larger)
+  styles.larger_is_never_less(style, smaller, larger)
 }
 
 // **With decimals, no label that's allowed is closer,** in the chosen direction.
@@ -158,8 +157,8 @@ pub proof fn one_label_between(answers: Answers, style: Style, first: Value, las
   claim every value in first..=last {
     new_label(answers, style, value) == new_label(answers, style, first)
   } by {
-    rounding.larger_is_never_less(style, first, value)
-    rounding.larger_is_never_less(style, value, last)
+    styles.larger_is_never_less(style, first, value)
+    styles.larger_is_never_less(style, value, last)
     one_label_for_each_amount(style, first, value)
   }
 }

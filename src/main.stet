@@ -17,9 +17,10 @@ import ./labels
 import ./ladder { Ladder }
 import ./legacy { Kind, Legacy, Value }
 import ./report
-import ./rounding { Direction, Form, PartLimit, Style }
+import ./rounding { Direction, PartLimit }
 import ./spans { Span }
 import ./stretches { Range }
+import ./styles { Form, Style }
 
 // Labels sizes (in bytes) and durations (in seconds). KIND is size or duration.
 type Command =

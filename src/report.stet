@@ -3,9 +3,9 @@ import io
 import ./answers { Answers }
 import ./labels { changes, words_tell_apart }
 import ./legacy { Kind, Value }
-import ./rounding { Style }
 import ./spans { Span }
 import ./stretches { Range, Search, Stretch }
+import ./styles { Style }
 import ./summary { Summary, Widest }
 
 table continuation(is_below: Bool, is_above: Bool) -> Str {

@@ -1,8 +1,8 @@
-// The new choice of units and rounding. The whole value is rounded first, to an amount that the
-// ladder can say, and only then is it split into units. So there's never anything left to carry.
+// The directions of rounding, and rounding to whole parts. The whole value is rounded first, to an
+// amount that the ladder can say, and only then is it split into units. So there's never anything
+// left to carry.
 part rounding_proofs
 
-import ./decimals { DecimalLimit, Rounded }
 import ./ladder { Ladder }
 import ./legacy { Unit, Value }
 
@@ -21,27 +21,6 @@ pub fn Direction.goes_up(self, rest: i128, step: i128) -> Bool {
 
 // How many units a label may span, counting down from the largest that it has.
 pub type PartLimit = Int where it >= 1
-
-// A label has whole parts, as in 1 GB 512 MB, or one part with decimals, as in 1.5 GB, or one part
-// with decimals that's carried early, as in 0.99 GB.
-pub type Form = whole_parts(PartLimit) | with_decimals(DecimalLimit) | carried_early(DecimalLimit)
-
-pub data Style { ladder: Ladder, form: Form, direction: Direction }
-  where match form {
-    :whole_parts(_) | :with_decimals(_) => true
-    :carried_early(limit) => decimals.first_gap(ladder, limit) is none
-  }
-
-// Returns what the value's label stands for.
-pub fn Style.round(self, value: Value) -> Rounded {
-  match @form {
-    :whole_parts(limit) => Rounded {
-      amount: round_to_parts(@ladder, limit, @direction, value) * 1000,
-    }
-    :with_decimals(limit) => Rounded { amount: decimals.round(@ladder, limit, @direction, value) }
-    :carried_early(limit) => decimals.round_early(@ladder, limit, @direction, value)
-  }
-}
 
 // What a label of whole counts stands for. Rounding up can take it past the largest Int.
 pub type Amount = i128

@@ -2,18 +2,18 @@
 part of rounding
 
 // **A larger value never gets a smaller amount.**
-pub proof fn larger_is_never_less(style: Style, smaller: Value, larger: Value) {
+pub proof fn parts_keep_order(
+  ladder: Ladder,
+  limit: PartLimit,
+  direction: Direction,
+  smaller: Value,
+  larger: Value,
+) {
   require smaller <= larger
-  claim style.round(smaller).amount <= style.round(larger).amount
-  claim decimals.in_order(style.round(smaller), style.round(larger))
+  claim round_to_parts(ladder, limit, direction, smaller)
+    <= round_to_parts(ladder, limit, direction, larger)
 
-  Style { ladder, form, direction } = style
-  match form {
-    :whole_parts(limit) =>
-      rest_keeps_order(limit, direction, ladder.units, 0, smaller, larger, out_of_reach)
-    :with_decimals(limit) => decimals.keeps_order(ladder, limit, direction, smaller, larger)
-    :carried_early(limit) => decimals.early_keeps_order(ladder, limit, direction, smaller, larger)
-  }
+  rest_keeps_order(limit, direction, ladder.units, 0, smaller, larger, out_of_reach)
 }
 
 // **The amount is the closest that the ladder can say,** in the chosen direction. Between two that

@@ -2,7 +2,8 @@
 import ./decimals { DecimalLimit, first_gap }
 import ./ladder { Ladder }
 import ./legacy { Kind, Legacy, Unit, Value }
-import ./rounding { Direction, PartLimit, Style }
+import ./rounding { Direction, PartLimit }
+import ./styles { Style }
 
 pub fn ladder_of(kind: Kind, units: Str) -> Ladder { Ladder.parse(units, Legacy.units(kind)) }
 

@@ -3,8 +3,8 @@
 import ./answers { Answers }
 import ./labels
 import ./legacy { Kind, Legacy, Value }
-import ./rounding { Style }
 import ./stretches { Range, Stretch, Wording, is_boundary }
+import ./styles { Style }
 
 // A stretch that has passed its check. It continues where the requested range cut it short.
 pub type Span {

@@ -2,7 +2,7 @@
 import ./answers { Answers }
 import ./labels
 import ./legacy { Kind, Legacy, Value }
-import ./rounding { Style }
+import ./styles { Style }
 
 // Both ends are included.
 pub data Range { first: Value, last: Value } where first <= last

@@ -2,8 +2,8 @@
 import ./answers { Answers }
 import ./labels { changes, new_label }
 import ./legacy { Value }
-import ./rounding { Style }
 import ./stretches { Range, Stretch }
+import ./styles { Style }
 
 // The widest label so far, and the first value that has it.
 pub type Widest {
