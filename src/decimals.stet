@@ -1,5 +1,5 @@
-// Labels of one part whose count may have decimals, such as 1.5 GB. As with whole counts, the value
-// is rounded to an amount first, and only then given a unit.
+// Labels of one part whose count may have decimals, such as 1.5 GB. `round` gives an amount, and
+// `Quantity.of` then finds its unit. `round_early` also says whether to use the next unit instead.
 part decimals_proofs, early, early_proofs
 
 import ./ladder { Ladder }
@@ -12,13 +12,22 @@ pub type Digits = Int where 1 <= it <= 4
 // A count may have up to so many decimals, or as many as fit in so many digits in all.
 pub type DecimalLimit = decimals(Decimals) | digits(Digits)
 
-// A count has at most three decimals, so any amount is an exact number of thousandths of a byte or
-// a second.
-pub type Thousandths = i128
+// A count has at most three decimals, so counts and amounts are exact if they're kept in
+// thousandths. A count times its unit's size is an amount.
+pub const scale = 1000
+
+// FineAmount of a byte or a second. 1.5 KB comes to 1_536_000.
+pub type FineAmount = i128
+
+// FineAmount of a label's unit. The count of 1.5 KB is 1500.
+type Count = i128
+
+// A count of 1.
+const one = 1 * scale
 
 // What a label stands for. One that's carried early is given in the unit after the amount's own.
 // The amount alone doesn't settle that, since 999 B and 0.74 KB can be the same.
-pub data Rounded { amount: Thousandths, is_early: Bool = false }
+pub data Rounded { amount: FineAmount, is_early: Bool = false }
 
 // Returns the amount that the value's label stands for.
 pub fn round(
@@ -26,11 +35,11 @@ pub fn round(
   limit: DecimalLimit,
   direction: Direction,
   value: Value,
-) -> Thousandths {
+) -> FineAmount {
   claim result >= 0 and can_say(ladder, limit, result) and has_whole_that_fits(ladder, result)
 
   // **No label that's allowed is closer,** in the chosen direction.
-  claim every other: Thousandths {
+  claim every other: FineAmount {
     if can_say(ladder, limit, other) { is_as_good(direction, value * 1000, result, other) }
   }
 
@@ -42,8 +51,8 @@ pub fn round(
   exact = in_thousandths(value)
   at = unit_position(ladder, exact)
   size = ladder.units[at].size
-  count = exact / size  // This is in thousandths, as are `low` and `high`.
-  step = limit.step(count / 1000)
+  count: Count = exact / size
+  step = limit.step(count / one)
   low = count / step * step
   high = low + step
   below = low * size
@@ -55,7 +64,7 @@ pub fn round(
   }
 
   // Labels can say the amounts on each side of the value, and none that lies between them.
-  prove low / 1000 == count / 1000 and high <= count / 1000 * 1000 + 1000
+  prove low / one == count / one and high <= count / one * one + one
   prove limit.allows(low) and limit.allows(high)
   prove every between in low + 1..high { not limit.allows(between) }
   prove below <= exact < above and is_position(ladder.units, at, below)
@@ -70,11 +79,11 @@ pub fn round(
     if is_position(ladder.units, at, above) {
       count_can_be_said(ladder, limit, at, high)
     } else {
-      count_can_be_said(ladder, limit, at - 1, 1000)
+      count_can_be_said(ladder, limit, at - 1, one)
     }
   }
 
-  prove every other: Thousandths {
+  prove every other: FineAmount {
     if can_say(ladder, limit, other) { other <= below or other >= above }
   } by {
     none_between(ladder, limit, at, low, high, other)
@@ -85,7 +94,7 @@ pub fn round(
 
 // The "1.5 GB" of a label.
 pub data Quantity { whole: Value, thousandths: Fraction, unit: Unit }
-type Fraction = Int where 0 <= it < 1000
+type Fraction = Int where 0 <= it < one
 
 // Takes what `round` or `round_early` gave.
 pub fn Quantity.of(rounded: Rounded, ladder: Ladder) -> Quantity {
@@ -108,7 +117,7 @@ pub fn Quantity.of(rounded: Rounded, ladder: Ladder) -> Quantity {
   at = unit_position(ladder, rounded.amount)
   unit = ladder.units[if rounded.is_early { at - 1 } else { at }]
   count = rounded.amount / unit.size
-  Quantity { whole: Int(count / 1000), thousandths: Int(count % 1000), unit }
+  Quantity { whole: Int(count / one), thousandths: Int(count % one), unit }
 }
 
 // Writes a count that isn't whole, with no zeros at its end.
@@ -127,10 +136,10 @@ pub fn Quantity.count_text(self) -> Text {
   "{@whole}.{@thousandths.zero_pad(3)}"
 }
 
-fn in_thousandths(value: Value) -> Thousandths { i128(value) * 1000 }
+fn in_thousandths(value: Value) -> FineAmount { i128(value) * scale }
 
 // Finds the largest unit that the amount reaches, or else the smallest.
-fn unit_position(ladder: Ladder, amount: Thousandths) -> Size {
+fn unit_position(ladder: Ladder, amount: FineAmount) -> Size {
   claim is_position(ladder.units, result, amount)
 
   ladder.units.find_where(unit => in_thousandths(unit.size) <= amount) else (ladder.units.size - 1)
@@ -139,7 +148,7 @@ fn unit_position(ladder: Ladder, amount: Thousandths) -> Size {
 // Returns how many thousandths apart the counts are that have `whole` before the point.
 fn DecimalLimit.step(self, whole: i128) -> Int {
   claim result is 1 | 10 | 100 | 1000
-  claim every count: Thousandths {
+  claim every count: Count {
     if count >= 0 and count / 1000 == whole { @allows(count) == (count % result == 0) }
   }
 
@@ -155,6 +164,6 @@ fn DecimalLimit.step(self, whole: i128) -> Int {
     3 => 1
     2 => 10
     1 => 100
-    else => 1000
+    else => one
   }
 }

@@ -96,9 +96,9 @@ test "with no decimals, it rounds as one part does" (sample: SmallStyle, value: 
   }
 }
 
-fn early(amount: Thousandths) -> Rounded { Rounded { amount, is_early: true } }
+fn early(amount: FineAmount) -> Rounded { Rounded { amount, is_early: true } }
 
-fn usual(amount: Thousandths) -> Rounded { Rounded { amount } }
+fn usual(amount: FineAmount) -> Rounded { Rounded { amount } }
 
 test "a count of 1000 or more is rounded in the next unit, unless there's none" {
   sizes = ladder_of(:size, "B,KB")

@@ -2,11 +2,11 @@
 // unless the last count below 1000 is closer.
 part of decimals
 
-// A count of 1000, in thousandths.
-const too_many = 1000 * 1000
+// The count at which a label is carried.
+const carry_count = 1000 * one
 
-// The most that the first carried label may come to, in thousandths of the unit below.
-const furthest_carry = 1100 * 1000
+// The most that the first carried label may come to, as a count of the unit below.
+const furthest_carry = 1100 * one
 
 // A unit and the next, with no good label for the values just past 1000 of the first.
 pub data Gap { unit: Unit, next: Unit }
@@ -35,7 +35,7 @@ pub fn first_gap(ladder: Ladder, limit: DecimalLimit) -> Gap? {
 fn is_gap(limit: DecimalLimit, size: UnitSize, next_size: UnitSize) -> Bool {
   claim result == are_too_far_apart(limit, size, next_size)
 
-  threshold = too_many * i128(size)
+  threshold = carry_count * i128(size)
   if in_thousandths(next_size) <= threshold { return false }
 
   step = limit.step(0)
@@ -65,7 +65,7 @@ pub fn round_early(
   usual = round(ladder, limit, direction, value)
   at = unit_position(ladder, usual)
   size = ladder.units[at].size
-  if at == 0 or usual < too_many * i128(size) { return Rounded { amount: usual } }
+  if at == 0 or usual < carry_count * i128(size) { return Rounded { amount: usual } }
 
   proof is_between_labels(ladder, limit, direction, value, at)
   next_size = ladder.units[at - 1].size
@@ -94,7 +94,7 @@ fn round_in_next_unit(
   // The next unit's counts are `step` apart. Only a value that has reached the threshold may get
   // one that's short of it. Any other could keep its unit with more decimals, and be further off.
   exact = in_thousandths(value)
-  threshold = too_many * i128(size)
+  threshold = carry_count * i128(size)
   step = limit.step(0)
   low = max(exact, threshold - 1) / next_size / step * step
   below = low * next_size
@@ -110,17 +110,17 @@ fn round_in_next_unit(
   }
 
   // The two counts are no more than 1, and the limit allows none between them.
-  prove below <= max(exact, threshold - 1) < above and 0 <= low and low + step <= 1000
+  prove below <= max(exact, threshold - 1) < above and 0 <= low and low + step <= one
   prove every between in low + 1..low + step { not limit.allows(between) }
 
   if not direction.goes_up(exact - lower.amount, above - lower.amount) { return lower }
-  Rounded { amount: above, is_early: low + step < 1000 }
+  Rounded { amount: above, is_early: low + step < one }
 }
 
 // Returns the largest count below 1000, in thousandths.
 fn DecimalLimit.last_count(self) -> Int {
-  claim 999_000 <= result < too_many and @allows(result)
-  claim every count in result + 1..too_many { not @allows(count) }
+  claim 999_000 <= result < carry_count and @allows(result)
+  claim every count in result + 1..carry_count { not @allows(count) }
 
-  too_many - @step(999)
+  carry_count - @step(999)
 }

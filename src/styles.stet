@@ -1,5 +1,5 @@
 // A style is all that's chosen about the new labels. Its form says which routine rounds a value.
-import ./decimals { DecimalLimit, Rounded, first_gap, in_order, round_early }
+import ./decimals { DecimalLimit, Rounded, first_gap, in_order, round_early, scale }
 import ./ladder { Ladder }
 import ./legacy { Value }
 import ./rounding { Direction, PartLimit, round_to_parts }
@@ -19,7 +19,7 @@ pub data Style { ladder: Ladder, form: Form, direction: Direction }
 pub fn Style.round(self, value: Value) -> Rounded {
   match @form {
     :whole_parts(limit) => Rounded {
-      amount: round_to_parts(@ladder, limit, @direction, value) * 1000,
+      amount: round_to_parts(@ladder, limit, @direction, value) * scale,
     }
     :with_decimals(limit) => Rounded { amount: decimals.round(@ladder, limit, @direction, value) }
     :carried_early(limit) => round_early(@ladder, limit, @direction, value)
