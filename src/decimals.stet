@@ -40,12 +40,12 @@ pub fn round(
 
   // **No label that's allowed is closer,** in the chosen direction.
   claim every other: FineAmount {
-    if can_say(ladder, limit, other) { is_as_good(direction, value * 1000, result, other) }
+    if can_say(ladder, limit, other) { is_as_good(direction, amount_of(value), result, other) }
   }
 
   // Whatever is allowed, no reader is misled: with two decimals, a label is less than 1% off.
   claim if limit is :decimals(most) and ladder.units.any(unit => unit.size <= value) {
-    distance(value * 1000, result) * 10.power(most) < value * 1000
+    distance(amount_of(value), result) * 10.power(most) < amount_of(value)
   }
 
   exact = in_thousandths(value)
@@ -147,9 +147,9 @@ fn unit_position(ladder: Ladder, amount: FineAmount) -> Size {
 
 // Returns how many thousandths apart the counts are that have `whole` before the point.
 fn DecimalLimit.step(self, whole: i128) -> Int {
-  claim result is 1 | 10 | 100 | 1000
+  claim result is 1 | 10 | 100 or result == count_of(1)
   claim every count: Count {
-    if count >= 0 and count / 1000 == whole { @allows(count) == (count % result == 0) }
+    if count >= 0 and whole_of(count) == whole { @allows(count) == (count % result == 0) }
   }
 
   places = match self {

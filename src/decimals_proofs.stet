@@ -2,7 +2,17 @@
 // and amounts are all in thousandths.
 part of decimals
 
-pub spec fn Quantity.count(self) -> Int { @whole * 1000 + @thousandths }
+// Claims convert with these three, and not with the code's constants, so that one slip can't change
+// both. This one gives the amount of so many bytes or seconds.
+pub spec fn amount_of(value: Int) -> Int { value * 1000 }
+
+// The count that's printed as this whole number.
+spec fn count_of(whole: Int) -> Int { whole * 1000 }
+
+// The part of a count that's before the point.
+spec fn whole_of(count: Int) -> Int { count / 1000 }
+
+pub spec fn Quantity.count(self) -> Int { count_of(@whole) + @thousandths }
 
 pub spec fn Quantity.amount(self) -> Int { @count() * @unit.size }
 
@@ -10,8 +20,8 @@ pub spec fn Quantity.amount(self) -> Int { @count() * @unit.size }
 // unit, and comes to less than one of any larger unit.
 pub spec fn is_allowed(ladder: Ladder, limit: DecimalLimit, unit: Unit, count: Int) -> Bool {
   ladder.units.has(unit) and count >= 0 and limit.allows(count) and every other in ladder.units {
-    (other.size >= unit.size or count >= 1000)
-      and (other.size <= unit.size or count * unit.size < 1000 * other.size)
+    (other.size >= unit.size or count >= count_of(1))
+      and (other.size <= unit.size or count * unit.size < amount_of(other.size))
   }
 }
 
@@ -20,7 +30,7 @@ spec fn DecimalLimit.allows(self, count: Int) -> Bool {
   match self {
     :decimals(most) => decimals_in(count) <= most
     :digits(most) =>
-      decimals_in(count) == 0 or decimal(count / 1000).size + decimals_in(count) <= most
+      decimals_in(count) == 0 or decimal(whole_of(count)).size + decimals_in(count) <= most
   }
 }
 
@@ -40,7 +50,7 @@ pub spec fn can_say(ladder: Ladder, limit: DecimalLimit, amount: Int) -> Bool {
 pub spec fn has_whole_that_fits(ladder: Ladder, amount: Int) -> Bool {
   every at in 0..ladder.units.size {
     if is_position(ladder.units, at, amount) {
-      amount / ladder.units[at].size / 1000 <= Int.max_value()
+      whole_of(amount / ladder.units[at].size) <= Int.max_value()
     }
   }
 }
@@ -71,8 +81,8 @@ pub proof fn more_is_never_further(
     else => false
   }
 
-  claim distance(value * 1000, round(ladder, more, direction, value))
-    <= distance(value * 1000, round(ladder, fewer, direction, value))
+  claim distance(amount_of(value), round(ladder, more, direction, value))
+    <= distance(amount_of(value), round(ladder, fewer, direction, value))
 
   prove can_say(ladder, more, round(ladder, fewer, direction, value))
 }
@@ -87,25 +97,25 @@ proof fn is_within_two_units(
 ) {
   spec amount = round(ladder, limit, direction, value)
 
-  require is_position(ladder.units, at, amount) and amount >= 2000 * ladder.units[at].size
+  require is_position(ladder.units, at, amount) and amount >= count_of(2) * ladder.units[at].size
 
-  claim distance(value * 1000, amount) <= 2000 * ladder.units[at].size
+  claim distance(amount_of(value), amount) <= count_of(2) * ladder.units[at].size
 
   size = ladder.units[at].size
-  whole = amount / size / 1000 * 1000
-  prove whole * size <= amount < (whole + 1000) * size and whole >= 2000
-  count_can_be_said(ladder, limit, at, whole - 1000)
-  if is_position(ladder.units, at, (whole + 1000) * size) {
-    count_can_be_said(ladder, limit, at, whole + 1000)
+  whole = count_of(whole_of(amount / size))
+  prove whole * size <= amount < (whole + count_of(1)) * size and whole >= count_of(2)
+  count_can_be_said(ladder, limit, at, whole - count_of(1))
+  if is_position(ladder.units, at, (whole + count_of(1)) * size) {
+    count_can_be_said(ladder, limit, at, whole + count_of(1))
   } else {
-    count_can_be_said(ladder, limit, at - 1, 1000)
+    count_can_be_said(ladder, limit, at - 1, count_of(1))
   }
 }
 
 spec fn is_position(units: [Unit], at: Int, amount: Int) -> Bool {
   0 <= at < units.size
-    and (at == units.size - 1 or units[at].size * 1000 <= amount)
-    and (at == 0 or amount < units[at - 1].size * 1000)
+    and (at == units.size - 1 or amount_of(units[at].size) <= amount)
+    and (at == 0 or amount < amount_of(units[at - 1].size))
 }
 
 // A count that the limit allows can be said, if its amount belongs to its unit.
@@ -117,7 +127,7 @@ proof fn count_can_be_said(ladder: Ladder, limit: DecimalLimit, at: Size, count:
   require is_position(ladder.units, at, count * unit.size)
 
   claim can_say(ladder, limit, count * unit.size)
-  claim if count / 1000 <= Int.max_value() { has_whole_that_fits(ladder, count * unit.size) }
+  claim if whole_of(count) <= Int.max_value() { has_whole_that_fits(ladder, count * unit.size) }
 }
 
 // No label lies between two counts that are next to each other, short of the next larger unit.

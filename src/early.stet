@@ -84,10 +84,10 @@ fn round_in_next_unit(
 ) -> Rounded {
   proved require would_carry(limit, value, size, next_size)
   claim is_last_or_next(limit, value, size, next_size, result)
-  claim is_as_good(direction, value * 1000, result.amount, limit.last_count() * size)
-  claim every count in 0..=1000 {
+  claim is_as_good(direction, amount_of(value), result.amount, limit.last_count() * size)
+  claim every count in 0..=count_of(1) {
     if limit.allows(count) and reaches_1000(value, count * next_size, size) {
-      is_as_good(direction, value * 1000, result.amount, count * next_size)
+      is_as_good(direction, amount_of(value), result.amount, count * next_size)
     }
   }
 
@@ -117,10 +117,10 @@ fn round_in_next_unit(
   Rounded { amount: above, is_early: low + step < one }
 }
 
-// Returns the largest count below 1000, in thousandths.
+// Returns the largest count below 1000.
 fn DecimalLimit.last_count(self) -> Int {
-  claim 999_000 <= result < carry_count and @allows(result)
-  claim every count in result + 1..carry_count { not @allows(count) }
+  claim count_of(999) <= result < count_of(1000) and @allows(result)
+  claim every count in result + 1..count_of(1000) { not @allows(count) }
 
   carry_count - @step(999)
 }

@@ -11,7 +11,7 @@ pub spec fn is_allowed_early(
   unit: Unit,
   count: Int,
 ) -> Bool {
-  (is_allowed(ladder, limit, unit, count) and (count < 1000 * 1000 or unit == ladder.units[0]))
+  (is_allowed(ladder, limit, unit, count) and (count < count_of(1000) or unit == ladder.units[0]))
     or any at in 1..ladder.units.size {
       unit == ladder.units[at - 1] and may_carry(ladder, limit, value, at, count)
     }
@@ -20,20 +20,25 @@ pub spec fn is_allowed_early(
 // Whether the unit at `at` may be carried into this count of the next one.
 spec fn may_carry(ladder: Ladder, limit: DecimalLimit, value: Value, at: Int, count: Int) -> Bool {
   0 < at < ladder.units.size
-    and 0 < count < 1000
+    and 0 < count < count_of(1)
     and limit.allows(count)
     and reaches_1000(value, count * ladder.units[at - 1].size, ladder.units[at].size)
 }
 
 // Whether the value, or its label's amount, comes to 1000 of a unit.
 spec fn reaches_1000(value: Value, amount: Int, size: Int) -> Bool {
-  max(value * 1000, amount) >= 1000 * 1000 * size
+  max(amount_of(value), amount) >= count_of(1000) * size
+}
+
+// Whether a unit can have a count of 1000, because that comes to less than 1 of the next.
+spec fn has_room_for_1000(size: Int, next_size: Int) -> Bool {
+  count_of(1000) * size < amount_of(next_size)
 }
 
 // Whether the amount's count is below 1000, or in the largest unit.
 pub spec fn is_short(ladder: Ladder, amount: Int) -> Bool {
   every at in 1..ladder.units.size {
-    if is_position(ladder.units, at, amount) { amount < 1000 * 1000 * ladder.units[at].size }
+    if is_position(ladder.units, at, amount) { amount < count_of(1000) * ladder.units[at].size }
   }
 }
 
@@ -74,8 +79,8 @@ pub spec fn in_order(a: Rounded, b: Rounded) -> Bool {
 // Whether the next unit is more than 1000 of a unit, and no count of it that's allowed comes to
 // between 1000 and 1100 of that unit.
 spec fn are_too_far_apart(limit: DecimalLimit, size: Int, next_size: Int) -> Bool {
-  next_size > 1000 * size and not any count in 0..=1000 {
-    limit.allows(count) and 1000 * 1000 * size <= count * next_size <= 1100 * 1000 * size
+  has_room_for_1000(size, next_size) and not any count in 0..=count_of(1) {
+    limit.allows(count) and count_of(1000) * size <= count * next_size <= count_of(1100) * size
   }
 }
 
@@ -97,14 +102,14 @@ pub proof fn long_count_is_close(
 
   require has_no_gap_from(ladder, limit, 1) and Quantity.of(rounded, ladder).whole >= 999
 
-  claim distance(value * 1000, rounded.amount) * 10 < value * 1000
+  claim distance(amount_of(value), rounded.amount) * 10 < amount_of(value)
 
   usual = round(ladder, limit, direction, value)
   at = unit_position(ladder, usual)
   size = ladder.units[at].size
   if is_short(ladder, usual) {
     is_within_two_units(ladder, limit, direction, value, at)
-    prove usual >= 999 * 1000 * size
+    prove usual >= count_of(999) * size
   } else {
     // It's the last count below 1000, which gives way to the next unit by 1100.
     is_between_labels(ladder, limit, direction, value, at)
@@ -125,20 +130,20 @@ pub proof fn early_is_closest(
   require is_allowed_early(ladder, limit, value, other.unit, other.count())
   claim is_as_good(
     direction,
-    value * 1000,
+    amount_of(value),
     round_early(ladder, limit, direction, value).amount,
     other.amount(),
   )
 
   if is_allowed(ladder, limit, other.unit, other.count())
-      and (other.count() < 1000 * 1000 or other.unit == ladder.units[0]) {
+      and (other.count() < count_of(1000) or other.unit == ladder.units[0]) {
     no_short_label_is_closer(ladder, limit, direction, value, other.amount())
   } else {
     prove every at in 1..ladder.units.size {
       if may_carry(ladder, limit, value, at, other.count()) {
         is_as_good(
           direction,
-          value * 1000,
+          amount_of(value),
           round_early(ladder, limit, direction, value).amount,
           other.count() * ladder.units[at - 1].size,
         )
@@ -200,8 +205,8 @@ pub proof fn early_more_is_never_further(
     else => false
   }
 
-  claim distance(value * 1000, round_early(ladder, more, direction, value).amount)
-    <= distance(value * 1000, round_early(ladder, fewer, direction, value).amount)
+  claim distance(amount_of(value), round_early(ladder, more, direction, value).amount)
+    <= distance(amount_of(value), round_early(ladder, fewer, direction, value).amount)
 
   coarse = round_early(ladder, fewer, direction, value)
   if coarse.is_early {
@@ -219,7 +224,8 @@ pub proof fn early_more_is_never_further(
 
 // Whether the value lies between the last count below 1000 of one unit, and 1 of the next.
 spec fn would_carry(limit: DecimalLimit, value: Value, size: Int, next_size: Int) -> Bool {
-  1000 * size < next_size and limit.last_count() * size < value * 1000 < next_size * 1000
+  has_room_for_1000(size, next_size)
+    and limit.last_count() * size < amount_of(value) < amount_of(next_size)
 }
 
 // Whether it's the last count below 1000 of one unit, or a count up to 1 of the next.
@@ -232,8 +238,8 @@ spec fn is_last_or_next(
 ) -> Bool {
   amount = rounded.amount
   last = limit.last_count() * size
-  if not rounded.is_early { return amount == last or amount == next_size * 1000 }
-  last <= amount < next_size * 1000
+  if not rounded.is_early { return amount == last or amount == amount_of(next_size) }
+  last <= amount < amount_of(next_size)
     and amount % next_size == 0
     and limit.allows(amount / next_size)
     and reaches_1000(value, amount, size)
@@ -249,12 +255,12 @@ proof fn is_between_labels(
   spec usual = round(ladder, limit, direction, value)
 
   require at > 0 and is_position(ladder.units, at, usual)
-  require usual >= 1000 * 1000 * ladder.units[at].size
+  require usual >= count_of(1000) * ladder.units[at].size
 
   claim would_carry(limit, value, ladder.units[at].size, ladder.units[at - 1].size)
 
   count_can_be_said(ladder, limit, at, limit.last_count())
-  count_can_be_said(ladder, limit, at - 1, 1000)
+  count_can_be_said(ladder, limit, at - 1, count_of(1))
 }
 
 proof fn next_unit_can_be_said(
@@ -274,12 +280,13 @@ proof fn next_unit_can_be_said(
 
 // No label with a count below 1000 lies between a unit's last count and 1 of the next.
 proof fn none_past_last_count(ladder: Ladder, limit: DecimalLimit, at: Size, other: Int) {
-  require 0 < at < ladder.units.size and 1000 * ladder.units[at].size < ladder.units[at - 1].size
+  require 0 < at < ladder.units.size
+  require has_room_for_1000(ladder.units[at].size, ladder.units[at - 1].size)
   require can_say(ladder, limit, other) and is_short(ladder, other)
   claim other <= limit.last_count() * ladder.units[at].size
-    or other >= ladder.units[at - 1].size * 1000
+    or other >= amount_of(ladder.units[at - 1].size)
 
-  none_between(ladder, limit, at, limit.last_count(), 1000 * 1000, other)
+  none_between(ladder, limit, at, limit.last_count(), count_of(1000), other)
 }
 
 proof fn no_short_label_is_closer(
@@ -292,7 +299,7 @@ proof fn no_short_label_is_closer(
   require can_say(ladder, limit, other) and is_short(ladder, other)
   claim is_as_good(
     direction,
-    value * 1000,
+    amount_of(value),
     round_early(ladder, limit, direction, value).amount,
     other,
   )
@@ -302,7 +309,7 @@ proof fn no_short_label_is_closer(
     at = unit_position(ladder, usual)
     is_between_labels(ladder, limit, direction, value, at)
     none_past_last_count(ladder, limit, at, other)
-    prove limit.allows(1000)
+    prove limit.allows(count_of(1))
   }
 }
 
@@ -321,20 +328,20 @@ proof fn no_carried_label_is_closer(
 
   claim is_as_good(
     direction,
-    value * 1000,
+    amount_of(value),
     round_early(ladder, limit, direction, value).amount,
     count * next_size,
   )
 
-  prove 0 < count * next_size <= 999 * next_size
+  prove 0 < count * next_size <= (count_of(1) - 1) * next_size
   usual = round(ladder, limit, direction, value)
   if is_short(ladder, usual) {
     // The usual label is as good as these, and one of them is as good as the carried one.
-    count_can_be_said(ladder, limit, from - 1, 1000)
-    if 1000 * size < next_size {
-      count_can_be_said(ladder, limit, from, 1000 * 1000)
-      last_whole = (next_size - 1) / size * 1000
-      prove next_size * 1000 - size * 1000 <= last_whole * size < next_size * 1000
+    count_can_be_said(ladder, limit, from - 1, count_of(1))
+    if has_room_for_1000(size, next_size) {
+      count_can_be_said(ladder, limit, from, count_of(1000))
+      last_whole = count_of((next_size - 1) / size)
+      prove amount_of(next_size) - amount_of(size) <= last_whole * size < amount_of(next_size)
       count_can_be_said(ladder, limit, from, last_whole)
     }
   } else {
@@ -342,7 +349,7 @@ proof fn no_carried_label_is_closer(
     is_between_labels(ladder, limit, direction, value, at)
     prove at == from
       or count * next_size <= limit.last_count() * ladder.units[at].size
-      or count * next_size >= ladder.units[at - 1].size * 1000
+      or count * next_size >= amount_of(ladder.units[at - 1].size)
   }
 }
 

@@ -1,6 +1,6 @@
 // The new labels: the new rounding, in the old module's words.
 import ./answers { Answers }
-import ./decimals { DecimalLimit, Quantity, is_allowed, is_allowed_early }
+import ./decimals { DecimalLimit, Quantity, amount_of, is_allowed, is_allowed_early }
 import ./ladder { Ladder, descends }
 import ./legacy { Kind, Legacy, Part, Unit, Value }
 import ./rounding { Amount, Direction, PartLimit, can_say, distance, is_as_good, round_to_parts }
@@ -12,7 +12,7 @@ type Counts = parts(List<Part>) | quantity(Quantity)
 // What the label stands for, in thousandths.
 spec fn Counts.amount(self) -> Int {
   match self {
-    :parts(whole) => stands_for(whole) * 1000
+    :parts(whole) => amount_of(stands_for(whole))
     :quantity(said) => said.amount()
   }
 }
@@ -95,7 +95,12 @@ pub proof fn no_allowed_label_is_closer(
   other: Quantity,
 ) {
   require style.form == :with_decimals(limit) and may_have(style, value, other)
-  claim is_as_good(style.direction, value * 1000, quantity(style, value).amount(), other.amount())
+  claim is_as_good(
+    style.direction,
+    amount_of(value),
+    quantity(style, value).amount(),
+    other.amount(),
+  )
 
   division_is_unique(other.amount(), other.unit.size, other.count(), 0)
 }
@@ -108,7 +113,12 @@ pub proof fn no_early_label_is_closer(
   other: Quantity,
 ) {
   require style.form == :carried_early(limit) and may_have(style, value, other)
-  claim is_as_good(style.direction, value * 1000, quantity(style, value).amount(), other.amount())
+  claim is_as_good(
+    style.direction,
+    amount_of(value),
+    quantity(style, value).amount(),
+    other.amount(),
+  )
 
   decimals.early_is_closest(style.ladder, limit, style.direction, value, other)
 }
@@ -141,7 +151,7 @@ pub proof fn carrying_never_gives_0(usual: Style, limit: DecimalLimit, value: Va
 // **Carrying early, a label never sticks at 999.** With that count or more, it's less than 10% off.
 pub proof fn long_counts_are_close(style: Style, limit: DecimalLimit, value: Value) {
   require style.form == :carried_early(limit) and quantity(style, value).whole >= 999
-  claim distance(value * 1000, quantity(style, value).amount()) * 10 < value * 1000
+  claim distance(amount_of(value), quantity(style, value).amount()) * 10 < amount_of(value)
 
   decimals.long_count_is_close(style.ladder, limit, style.direction, value)
 }
