@@ -13,12 +13,12 @@ pub data Gap { unit: Unit, next: Unit }
 
 // Finds the smallest two units that are too far apart to carry early.
 pub fn first_gap(ladder: Ladder, limit: DecimalLimit) -> Gap? {
-  claim (result is none) == has_no_gap_from(ladder, limit, 1)
+  claim (result is none) == has_no_gap(ladder, limit)
   claim if result is some(gap) {
     any at in 1..ladder.units.size {
       gap == Gap { unit: ladder.units[at], next: ladder.units[at - 1] }
         and are_too_far_apart(limit, gap.unit.size, gap.next.size)
-        and has_no_gap_from(ladder, limit, at + 1)
+        and has_no_gap_below(ladder, limit, at)
     }
   }
 
@@ -35,18 +35,27 @@ pub fn first_gap(ladder: Ladder, limit: DecimalLimit) -> Gap? {
 fn is_gap(limit: DecimalLimit, size: UnitSize, next_size: UnitSize) -> Bool {
   claim result == are_too_far_apart(limit, size, next_size)
 
-  threshold = carry_count * i128(size)
-  if in_thousandths(next_size) <= threshold { return false }
+  in_thousandths(next_size) > carry_count * i128(size)
+    and first_carried_count(limit, size, next_size) * next_size > furthest_carry * i128(size)
+}
+
+// Returns the least count of the next unit that's allowed and comes to 1000 or more of `size`.
+fn first_carried_count(limit: DecimalLimit, size: UnitSize, next_size: UnitSize) -> Count {
+  proved require has_room_for_1000(size, next_size)
+  claim 0 < result <= count_of(1) and limit.allows(result)
+  claim result * next_size >= count_of(1000) * size
+  claim every count in 0..result {
+    if limit.allows(count) { count * next_size < count_of(1000) * size }
+  }
 
   step = limit.step(0)
-  low = (threshold - 1) / next_size / step * step
-  least = low + step
+  divide_up(carry_count * i128(size), step * i128(next_size)) * step
+}
 
-  // `least` is the first count of the next unit that's allowed and reaches the threshold.
-  prove low * next_size < threshold <= least * next_size
-  prove limit.allows(least) and every between in low + 1..least { not limit.allows(between) }
+fn divide_up(amount: FineAmount, by: FineAmount) -> i128 {
+  proved require amount >= 0 and by > 0
 
-  least * next_size > furthest_carry * i128(size)
+  if amount % by == 0 { amount / by } else { amount / by + 1 }
 }
 
 pub fn round_early(
@@ -91,30 +100,34 @@ fn round_in_next_unit(
     }
   }
 
-  // The next unit's counts are `step` apart. Only a value that has reached the threshold may get
-  // one that's short of it. Any other could keep its unit with more decimals, and be further off.
   exact = in_thousandths(value)
-  threshold = carry_count * i128(size)
-  step = limit.step(0)
-  low = max(exact, threshold - 1) / next_size / step * step
-  below = low * next_size
-  above = (low + step) * next_size
-
-  // Rounding down in the next unit can pass the last count that this one has, as 0.97 KB is less
-  // than 999 B. That count is then the closer, and a larger value mustn't read as less.
-  last = limit.last_count() * i128(size)
-  lower = if exact < threshold or below < last {
-    Rounded { amount: last }
+  last = Rounded { amount: limit.last_count() * i128(size) }
+  (below, above) = if exact < carry_count * i128(size) {
+    // A value that's short of 1000 is never carried to a count that's short of it too. With more
+    // decimals it could keep its unit, and be further off.
+    (last, in_next_unit(first_carried_count(limit, size, next_size), next_size))
   } else {
-    Rounded { amount: below, is_early: true }
+    step = limit.step(0)
+    low = exact / next_size / step * step
+
+    // The value is between two counts that are no more than 1, and the limit allows none between.
+    prove low * next_size <= exact < (low + step) * next_size and 0 <= low and low + step <= one
+    prove every between in low + 1..low + step { not limit.allows(between) }
+
+    // Rounding down in the next unit can pass the last count that this one has, as 0.97 KB is less
+    // than 999 B. That count is then the closer, and a larger value mustn't read as less.
+    carried = in_next_unit(low, next_size)
+    (if carried.amount < last.amount { last } else { carried }, in_next_unit(low + step, next_size))
   }
 
-  // The two counts are no more than 1, and the limit allows none between them.
-  prove below <= max(exact, threshold - 1) < above and 0 <= low and low + step <= one
-  prove every between in low + 1..low + step { not limit.allows(between) }
+  if direction.goes_up(exact - below.amount, above.amount - below.amount) { above } else { below }
+}
 
-  if not direction.goes_up(exact - lower.amount, above - lower.amount) { return lower }
-  Rounded { amount: above, is_early: low + step < one }
+// A count of 1 is the next unit's own, so only one below that is early.
+fn in_next_unit(count: Count, next_size: UnitSize) -> Rounded {
+  proved require 0 <= count <= count_of(1)
+
+  Rounded { amount: count * next_size, is_early: count < one }
 }
 
 // Returns the largest count below 1000.

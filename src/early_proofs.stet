@@ -84,9 +84,14 @@ spec fn are_too_far_apart(limit: DecimalLimit, size: Int, next_size: Int) -> Boo
   }
 }
 
-// Whether no unit, from the one at `first` down, is too far from the next larger.
-pub spec fn has_no_gap_from(ladder: Ladder, limit: DecimalLimit, first: Int) -> Bool {
-  every at in max(first, 1)..ladder.units.size {
+// Whether no unit of the ladder is too far from the next larger.
+pub spec fn has_no_gap(ladder: Ladder, limit: DecimalLimit) -> Bool {
+  has_no_gap_below(ladder, limit, top: 0)
+}
+
+// Whether that's so of each unit that's smaller than the one at `top`.
+spec fn has_no_gap_below(ladder: Ladder, limit: DecimalLimit, top: Size) -> Bool {
+  every at in top + 1..ladder.units.size {
     not are_too_far_apart(limit, ladder.units[at].size, ladder.units[at - 1].size)
   }
 }
@@ -100,7 +105,7 @@ pub proof fn long_count_is_close(
 ) {
   spec rounded = round_early(ladder, limit, direction, value)
 
-  require has_no_gap_from(ladder, limit, 1) and Quantity.of(rounded, ladder).whole >= 999
+  require has_no_gap(ladder, limit) and Quantity.of(rounded, ladder).whole >= 999
 
   claim distance(amount_of(value), rounded.amount) * 10 < amount_of(value)
 

@@ -132,7 +132,7 @@ pub proof fn counts_stay_below_1000(style: Style, value: Value) {
 // **A label whose count is below 1000 is the same when carrying early,** and so is one in the
 // ladder's largest unit.
 pub proof fn short_labels_stay(usual: Style, limit: DecimalLimit, value: Value) {
-  require usual.form == :with_decimals(limit) and decimals.has_no_gap_from(usual.ladder, limit, 1)
+  require usual.form == :with_decimals(limit) and decimals.has_no_gap(usual.ladder, limit)
 
   spec said = quantity(usual, value)
 
@@ -143,7 +143,7 @@ pub proof fn short_labels_stay(usual: Style, limit: DecimalLimit, value: Value) 
 
 // **Carrying early never words a value as 0,** unless that's its label anyway.
 pub proof fn carrying_never_gives_0(usual: Style, limit: DecimalLimit, value: Value) {
-  require usual.form == :with_decimals(limit) and decimals.has_no_gap_from(usual.ladder, limit, 1)
+  require usual.form == :with_decimals(limit) and decimals.has_no_gap(usual.ladder, limit)
   require quantity(usual, value).count() > 0
   claim quantity(Style { ..usual, form: :carried_early(limit) }, value).count() > 0
 }
