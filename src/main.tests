@@ -1,5 +1,7 @@
 // These tests run the real main, and the real C module, on a simulated machine.
 import server/scenarios { CommandResult, run_command }
+import ./legacy { Kind, Value }
+import ./rounding { Direction, PartLimit }
 
 fn with_tool(scene: fn()) { scenarios.run(main, autostart: false, scene) }
 
