@@ -59,6 +59,43 @@ pub StyleOptions is cli.Cli {
   direction as "--round"
 }
 
+pub fn StyleOptions.style(self, kind: Kind) -> Style {
+  claim if succeeds {
+    StyleOptions.chosen_ladder(self, kind) returned result.ladder
+  }
+
+  claim if succeeds {
+    result.form == @form(kind) and result.direction == @direction
+  }
+
+  // **A ladder is refused as too far apart only with the flag,** and only for a gap that it has.
+  claim if fails Gap { .. } {
+    any first_gap(refused, limit) returned some(_) {
+      StyleOptions.chosen_ladder(self, kind) returned refused
+        and @form(kind) == :carried_early(limit)
+    }
+  }
+
+  chosen = @chosen_ladder(kind)
+  form = @form(kind)
+  if form is :carried_early(limit) and first_gap(chosen, limit) is some(gap) { fail gap }
+  Style { ladder: chosen, form, direction: @direction }
+}
+
+fn StyleOptions.chosen_ladder(self, kind: Kind) -> Ladder {
+  claim if succeeds {
+    any Legacy.units(asked) returned units {
+      asked == kind and match @ladder {
+        some(text) => Ladder.parse(text, units) returned result
+        none => result.units == units.reversed()
+      }
+    }
+  }
+
+  known = Legacy.units(kind)
+  if @ladder is some(text) { Ladder.parse(text, known) } else { Ladder.of(known) }
+}
+
 // The old module shows this many.
 table default_parts(kind: Kind) -> PartLimit {
   :size     => 1
@@ -86,38 +123,4 @@ fn StyleOptions.form(self, kind: Kind) -> Form {
 fn StyleOptions.decimal_limit(self) -> DecimalLimit? {
   if @decimals is some(most) { return :decimals(most) }
   :digits(try @digits)
-}
-
-pub fn StyleOptions.style(self, kind: Kind) -> Style {
-  claim if succeeds {
-    result.direction == @direction and result.form == @form(kind)
-  }
-
-  claim if succeeds {
-    any Legacy.units(asked) returned units {
-      asked == kind and match @ladder {
-        some(text) => Ladder.parse(text, units) returned result.ladder
-        none => result.ladder.units == units.reversed()
-      }
-    }
-  }
-
-  // **A ladder is refused as too far apart only with the flag,** and only for a gap that it has.
-  claim if fails Gap { .. } {
-    @carries_early and any first_gap(chosen_ladder, limit) returned some(_) {
-      limit == @decimal_limit()
-        and any Legacy.units(asked) returned units {
-          asked == kind and match @ladder {
-            some(text) => Ladder.parse(text, units) returned chosen_ladder
-            none => chosen_ladder.units == units.reversed()
-          }
-        }
-    }
-  }
-
-  known = Legacy.units(kind)
-  chosen = if @ladder is some(text) { Ladder.parse(text, known) } else { Ladder.of(known) }
-  form = @form(kind)
-  if form is :carried_early(limit) and first_gap(chosen, limit) is some(gap) { fail gap }
-  Style { ladder: chosen, form, direction: @direction }
 }
