@@ -8,7 +8,7 @@
 // [--round DIRECTION].
 import cli
 import ./decimals { DecimalLimit, Decimals, Digits, Gap, first_gap }
-import ./ladder { Ladder }
+import ./ladder { Ladder, Problem }
 import ./legacy { Kind, Legacy, Value }
 import ./rounding { Direction, PartLimit }
 import ./styles { Form, Style }
@@ -59,6 +59,18 @@ pub StyleOptions is cli.Cli {
   direction as "--round"
 }
 
+// Why the ladder that was asked for can't be used.
+pub type Refusal = bad_ladder(Problem) | too_far_apart(Gap)
+
+pub fn Refusal.message(self) -> Text {
+  match self {
+    :bad_ladder(problem) => "--ladder: {problem.message()}"
+    :too_far_apart(gap) =>
+      "{gap.unit.name} and {gap.next.name} are too far apart for --carry-early. "
+        + "Try more decimals, a unit between them, or leaving out the flag"
+  }
+}
+
 pub fn StyleOptions.style(self, kind: Kind) -> Style {
   claim if succeeds {
     StyleOptions.chosen_ladder(self, kind) returned result.ladder
@@ -69,16 +81,19 @@ pub fn StyleOptions.style(self, kind: Kind) -> Style {
   }
 
   // **A ladder is refused as too far apart only with the flag,** and only for a gap that it has.
-  claim if fails Gap { .. } {
+  claim if fails Refusal.too_far_apart(_) {
     any first_gap(refused, limit) returned some(_) {
       StyleOptions.chosen_ladder(self, kind) returned refused
         and @form(kind) == :carried_early(limit)
     }
   }
 
-  chosen = @chosen_ladder(kind)
+  chosen = @chosen_ladder(kind) catch problem { fail Refusal.bad_ladder(problem) }
   form = @form(kind)
-  if form is :carried_early(limit) and first_gap(chosen, limit) is some(gap) { fail gap }
+  if form is :carried_early(limit) and first_gap(chosen, limit) is some(gap) {
+    fail Refusal.too_far_apart(gap)
+  }
+
   Style { ladder: chosen, form, direction: @direction }
 }
 

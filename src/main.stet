@@ -7,13 +7,11 @@ must terminate
 import cli
 import io
 import system
-import ./command_line { Command, StyleOptions }
-import ./decimals { Gap }
+import ./command_line { Command, Refusal, StyleOptions }
 import ./labels
-import ./ladder
 import ./legacy { Legacy }
 import ./report
-import ./spans { Span }
+import ./spans { Mismatch, Span }
 import ./stretches { Range }
 
 fn run(command: Command) {
@@ -66,14 +64,8 @@ fn main() -> u8 {
   command = cli.read<Command>("friendly") catch e { return cli.report(e) }
   run(command) catch e {
     return match e {
-      ladder.Problem(problem) => report_error(2, "--ladder: {problem.message()}")
-      Gap(gap) => report_error(
-        2,
-        "{gap.unit.name} and {gap.next.name} are too far apart for --carry-early. "
-          + "Try more decimals, a unit between them, or leaving out the flag",
-      )
-      spans.Mismatch(mismatch) =>
-        report_error(1, "a span failed its check at {mismatch.value}, so the report is incomplete")
+      Refusal(refusal) => report_error(2, refusal.message())
+      Mismatch(mismatch) => report_error(1, mismatch.message())
 
       // These are the codes that Stet gives any tool, after `| head` and for other lost output.
       io.Error(lost) => if lost.reason is :closed {

@@ -16,6 +16,10 @@ pub type Span {
 // The labels of `value` aren't what bisection found.
 pub data Mismatch { value: Value }
 
+pub fn Mismatch.message(self) -> Text {
+  "a span failed its check at {@value}, so the report is incomplete"
+}
+
 // Fails unless both ends have the stretch's wording, and the values just outside don't. A value
 // outside the requested range may have it too. There's none below 0 or above the largest Int.
 pub fn Span.checked(kind: Kind, style: Style, requested: Range, stretch: Stretch) -> Span {
