@@ -7,6 +7,10 @@ fn with_tool(scene: fn()) { scenarios.run(main, autostart: false, scene) }
 
 fn printed(lines: [Str]) -> CommandResult { CommandResult { stdout: lines.join("\n") + "\n" } }
 
+fn refused(message: Str) -> CommandResult {
+  CommandResult { exit_code: 2, stderr: "friendly: {message}\n" }
+}
+
 test "old prints today's labels" with scenarios {
   with_tool(() => {
     expect run_command("old size 3145728 1048575") == printed(["3 MB", "1024 KB"])
@@ -53,10 +57,8 @@ test "the ladder, the parts and the direction can be chosen" with scenarios {
 
 test "a bad style is refused, with the reason" with scenarios {
   with_tool(() => {
-    expect run_command("label size 1 --ladder B,KiB") == CommandResult {
-      exit_code: 2,
-      stderr: "friendly: --ladder: \"KiB\" isn't one of B, KB, MB, GB, TB, PB, EB\n",
-    }
+    expect run_command("label size 1 --ladder B,KiB")
+      == refused("--ladder: \"KiB\" isn't one of B, KB, MB, GB, TB, PB, EB")
 
     expect run_command("label size 1 --parts 0").exit_code == 2
     expect run_command("label size 1 --round sideways").exit_code == 2
@@ -65,10 +67,8 @@ test "a bad style is refused, with the reason" with scenarios {
 
 test "a unit's name that isn't known is refused with the names that are" with scenarios {
   with_tool(() => {
-    expect run_command("label duration 1 --ladder minutes,hours") == CommandResult {
-      exit_code: 2,
-      stderr: "friendly: --ladder: \"minutes\" isn't one of second, minute, hour, day, week, year\n",
-    }
+    expect run_command("label duration 1 --ladder minutes,hours")
+      == refused("--ladder: \"minutes\" isn't one of second, minute, hour, day, week, year")
   })
 }
 
@@ -80,11 +80,10 @@ test "a half-resized ladder is refused, with the unit that needs a size" with sc
       ("label duration 576000 --ladder minute,hour,day=8hour,week", "week", "day"),
       ("label size 5000000000 --ladder KB=1000,GB", "GB", "KB"),
     ] {
-      expect run_command(command) == CommandResult {
-        exit_code: 2,
-        stderr: "friendly: --ladder: {name} needs a size, since {resized} before it is resized. "
-          + "Give it with =, as in {name}=SIZE\n",
-      }
+      expect run_command(command) == refused(
+        "--ladder: {name} needs a size, since {resized} before it is resized. "
+          + "Give it with =, as in {name}=SIZE"
+      )
     }
   })
 }
@@ -152,8 +151,7 @@ test "options that clash are refused, and each is named" with scenarios {
         "--decimals and --digits can't be used together, or with --parts above 1",
       ),
     ] {
-      expect run_command(command)
-        == CommandResult { exit_code: 2, stderr: "friendly: {message} (see --help)\n" }
+      expect run_command(command) == refused("{message} (see --help)")
     }
   })
 }
@@ -174,11 +172,12 @@ test "a bad number of decimals or digits is refused, and old takes neither" with
   })
 }
 
-test "the help describes decimals and digits" with scenarios {
+test "the help describes decimals, digits and carrying early" with scenarios {
   with_tool(() => {
     for command in ["label", "diff"] {
       help = run_command("{command} --help").stdout
       expect help.contains("--decimals N") and help.contains("--digits N")
+      expect help.contains("--carry-early") and help.contains("the last count below 1000")
     }
   })
 }
@@ -246,11 +245,10 @@ test "a ladder whose units are too far apart to carry early is refused" with sce
       ("label size 5 --ladder B,KB=5501 --decimals 1", "B", "KB"),
       ("label size 1 --ladder B,KB,GB,EB --digits 3", "KB", "GB"),
     ] {
-      expect run_command("{command} --carry-early") == CommandResult {
-        exit_code: 2,
-        stderr: "friendly: {unit} and {next} are too far apart for --carry-early. "
-          + "Try more decimals, a unit between them, or leaving out the flag\n",
-      }
+      expect run_command("{command} --carry-early") == refused(
+        "{unit} and {next} are too far apart for --carry-early. "
+          + "Try more decimals, a unit between them, or leaving out the flag"
+      )
     }
   })
 }
@@ -283,23 +281,12 @@ test "the default ladders are never too far apart" with scenarios {
 test "--carry-early needs --decimals or --digits, and old doesn't take it" with scenarios {
   with_tool(() => {
     for command in ["label size 1060000000", "diff size --to 9", "label duration 1 --parts 2"] {
-      expect run_command("{command} --carry-early") == CommandResult {
-        exit_code: 2,
-        stderr: "friendly: --carry-early needs --decimals or --digits (see --help)\n",
-      }
+      expect run_command("{command} --carry-early")
+        == refused("--carry-early needs --decimals or --digits (see --help)")
     }
 
     result = run_command("old size 1 --carry-early")
     expect result.exit_code == 2 and result.stdout == "" and result.stderr.contains("--carry-early")
-  })
-}
-
-test "the help describes carrying early" with scenarios {
-  with_tool(() => {
-    for command in ["label", "diff"] {
-      help = run_command("{command} --help").stdout
-      expect help.contains("--carry-early") and help.contains("the last count below 1000")
-    }
   })
 }
 
@@ -422,8 +409,7 @@ test "old, label and diff agree about any value" (
 
 test "a range that's backwards or has no end is refused" with scenarios {
   with_tool(() => {
-    expect run_command("diff size --from 2 --to 1")
-      == CommandResult { exit_code: 2, stderr: "friendly: --from is above --to (see --help)\n" }
+    expect run_command("diff size --from 2 --to 1") == refused("--from is above --to (see --help)")
     expect run_command("diff size").exit_code == 2
   })
 }

@@ -27,8 +27,6 @@ test "nothing is written after a line that couldn't be" {
   expect Stdout.write_unbuffered.calls.size == lines_written + 1
 }
 
-expect Range { first: 0, last: Int.max_value() }.value_count() == 1 << 63
-
 // Reads the spans back out of what was printed, as the change that each value is given.
 fn listed_changes(lines: [Str]) -> List<(Int, Text)> {
   var changes = List<(Int, Text)>()

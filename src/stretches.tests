@@ -1,6 +1,8 @@
 import ./rounding { Direction }
 import ./samples { SmallStyle, all_durations, style }
 
+expect Range { first: 0, last: Int.max_value() }.value_count() == 1 << 63
+
 test "bisection finds the boundary wherever it is, whatever the guess" {
   for boundary in 3..=12 {
     for guess in 0..14 {
