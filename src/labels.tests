@@ -36,28 +36,43 @@ test "the largest value has a label on any ladder" {
   expect text(:size, style(:size, "EB={largest - 1}", 1, :up), largest) == "2 EB"
 }
 
-// Reads a label back as its reader would, giving each part's amount and the size of its unit.
-fn read_back(small: Style, label: Str) -> List<(Int, Int)> {
+// A part of a printed label. Its count and its amount are in thousandths.
+data PrintedPart { whole: Text, places: Text, unit: Unit }
+
+fn PrintedPart.count(self) -> i128 { i128.parse(@whole + @places.pad_end(3, '0')) }
+
+fn PrintedPart.amount(self) -> i128 { @count() * @unit.size }
+
+// Reads a duration's label as its reader would, and expects each count and word to be well written.
+fn read_label(units: [Unit], label: Str) -> List<PrintedPart> {
   label.words().list().chunks(2).map(pair => {
-    unit = small.ladder.units.first_where(known => known.name == pair[1].trim_suffix("s"))
+    [number, word] = pair else panic("each count has a word")
+    (whole, after_point) = number.cut('.')
+    places = after_point else ""
+    expect after_point != "" and not places.ends_with("0")
+    expect whole == "0" or not whole.starts_with("0")
+    expect word.ends_with("s") == (number != "1")
+
+    unit = units.first_where(known => known.name == word.trim_suffix("s"))
       else panic("it's a unit of the ladder")
-    count = pair[0].to_int() else panic("it's a count")
-    (count * unit.size, Int(unit.size))
+    PrintedPart { whole, places, unit }
   })
 }
 
 test "the words say the rounded amount, in few enough parts, fully carried" (sample: SmallStyle) {
   small = sample.style()
+  units = small.ladder.units
   for value in 0..260 {
-    said = read_back(small, text(:duration, small, value))
-    expect said.sum(part => part.0)
-      == round_to_parts(small.ladder, sample.parts, small.direction, value)
+    said = read_label(units, text(:duration, small, value))
+    expect said.all(part => part.places.is_empty())
+    expect said.sum(part => part.amount())
+      == round_to_parts(small.ladder, sample.parts, small.direction, value) * 1000
     expect said.size <= sample.parts
-    expect said.size == 1 or said.all(part => part.0 > 0)
-    expect every at in 1..said.size { said[at - 1].1 > said[at].1 }
-    for at, (_, size) in said {
-      from_here = said[at..].sum(part => part.0)
-      expect small.ladder.units.all(unit => unit.size <= size or from_here < unit.size)
+    expect said.size == 1 or said.all(part => part.count() > 0)
+    expect every at in 1..said.size { said[at - 1].unit.size > said[at].unit.size }
+    for at, first in said {
+      from_here = said[at..].sum(part => part.amount())
+      expect units.all(unit => unit.size <= first.unit.size or from_here < unit.size * 1000)
     }
   }
 }
@@ -90,25 +105,14 @@ test "the largest value has a label with decimals on any ladder" {
   }
 }
 
-// Reads a label of one part as its reader would, and expects it to be one that the limit allows.
-// Returns what it stands for, in thousandths.
-fn read_allowed(units: [Unit], limit: DecimalLimit, said: Str) -> i128 {
-  [number, word] = said.words().list() else panic("it has one part")
-  (whole, after_point) = number.cut('.')
-  places = after_point else ""
-  expect after_point != "" and not places.ends_with("0")
-  expect whole == "0" or not whole.starts_with("0")
-  expect word.ends_with("s") == (number != "1")
+fn expect_allowed(units: [Unit], limit: DecimalLimit, said: PrintedPart) {
   expect match limit {
-    :decimals(most) => places.size <= most
-    :digits(most) => places.is_empty() or whole.size + places.size <= most
+    :decimals(most) => said.places.size <= most
+    :digits(most) => said.places.is_empty() or said.whole.size + said.places.size <= most
   }
 
-  at = units.find_where(unit => unit.name == word.trim_suffix("s")) else panic("it's a unit")
-  amount = i128.parse(whole + places.pad_end(3, '0')) * units[at].size
-  expect whole != "0" or at == units.size - 1
-  expect at == 0 or amount < i128(units[at - 1].size) * 1000
-  amount
+  expect said.whole != "0" or said.unit == units.last()
+  expect units.all(unit => unit.size <= said.unit.size or said.amount() < i128(unit.size) * 1000)
 }
 
 test "a label with decimals is allowed, and says the rounded amount" (
@@ -118,8 +122,10 @@ test "a label with decimals is allowed, and says the rounded amount" (
   for limit in all_limits {
     small = with_decimals(sample.style(), limit)
     for tried in [value % 16, value % 128, value % 65_536, value] {
-      expect read_allowed(small.ladder.units, limit, text(:duration, small, tried))
-        == small.round(tried).amount
+      [said] =
+        read_label(small.ladder.units, text(:duration, small, tried)) else panic("it has one part")
+      expect_allowed(small.ladder.units, limit, said)
+      expect said.amount() == small.round(tried).amount
     }
   }
 }
@@ -142,15 +148,6 @@ test "a label that's carried early is written like any other with decimals" {
   expect [999, 1000].map(value => text(:size, sizes, value)) == ["999 B", "0.74 KB"]
 }
 
-// Reads a label of one part as its reader would.
-fn read_quantity(units: [Unit], said: Str) -> (Int, Unit) {
-  [number, word] = said.words().list() else panic("it has one part")
-  (whole, places) = number.cut('.')
-  thousandths = (whole + (places else "").pad_end(3, '0')).to_int() else panic("it's a count")
-  unit = units.first_where(known => known.name == word.trim_suffix("s")) else panic("it's a unit")
-  (thousandths, unit)
-}
-
 test "carrying early changes just the counts of 1000 or more, and keeps the labels in order" (
   sample: WideStyle,
   limit: DecimalLimit,
@@ -159,17 +156,18 @@ test "carrying early changes just the counts of 1000 or more, and keeps the labe
   wide = sample.style()
   if not can_carry_early(wide, limit) { return }
   units = wide.ladder.units
-  var before = 0
+  var before: i128 = 0
   for value in values_near_carries(units, seed) {
     usual = text(:duration, with_decimals(wide, limit), value)
     early = text(:duration, carrying_early(wide, limit), value)
-    (count, unit) = read_quantity(units, early)
-    expect count < 1_000_000 or unit == units[0]
-    expect count > 0 or unit == units[2]
-    expect early == usual or read_quantity(units, usual).0 >= 1_000_000
-    expect count < 999_000 or (count * unit.size - value * 1000).abs() * 10 < value * 1000
-    expect count * unit.size >= before
-    before = count * unit.size
+    [said] = read_label(units, early) else panic("it has one part")
+    [usually_said] = read_label(units, usual) else panic("it has one part")
+    expect said.count() < 1_000_000 or said.unit == units[0]
+    expect said.count() > 0 or said.unit == units[2]
+    expect early == usual or usually_said.count() >= 1_000_000
+    expect said.count() < 999_000 or (said.amount() - value * 1000).abs() * 10 < value * 1000
+    expect said.amount() >= before
+    before = said.amount()
   }
 }
 
