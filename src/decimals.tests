@@ -118,7 +118,6 @@ test "the last count below 1000 is kept for as long as it's the closer" {
   expect round_early(sizes, :digits(3), :up, 1000) == early(980 * 1024)
   expect round_early(sizes, :decimals(0), :down, 1023) == usual(999_000)
   expect round_early(sizes, :decimals(1), :down, 1023) == usual(999_900)
-  expect round_early(ladder_of(:size, "B,GB"), :digits(3), :nearest, 5_000_000) == usual(999_000)
 }
 
 test "a count below 1 that's short of 1000 of the unit below is only for values that aren't" {
@@ -129,9 +128,24 @@ test "a count below 1 that's short of 1000 of the unit below is only for values 
 }
 
 test "of two labels for one amount, a value that has reached 1000 gets the carried one" {
-  sizes = ladder_of(:size, "B,KB=1110")
-  expect round_early(sizes, :digits(2), :down, 999) == usual(999_000)
-  expect round_early(sizes, :digits(2), :down, 1000) == early(999_000)
+  sizes = ladder_of(:size, "B,KB=1350")
+  expect round_early(sizes, :digits(3), :down, 999) == usual(999_000)
+  expect round_early(sizes, :digits(3), :down, 1000) == early(999_000)
+}
+
+// The command refuses these two ladders, so no user sees these labels. They're here because it's
+// `Style` that keeps such a ladder out. `round_early` takes any, and has to keep its rules on all.
+test "on a ladder that's too far apart, round_early still gives the closest label" {
+  // This label is far from its value, which is why such a ladder is refused.
+  far = ladder_of(:size, "B,GB")
+  expect first_gap(far, :digits(3)) is not none
+  expect round_early(far, :digits(3), :nearest, 5_000_000) == usual(999_000)
+
+  // 999 B and 0.9 KB stand for one amount.
+  tied = ladder_of(:size, "B,KB=1110")
+  expect first_gap(tied, :digits(2)) is not none
+  expect round_early(tied, :digits(2), :down, 999) == usual(999_000)
+  expect round_early(tied, :digits(2), :down, 1000) == early(999_000)
 }
 
 test "the largest units are carried into exactly" {
@@ -141,7 +155,7 @@ test "the largest units are carried into exactly" {
   expect round_early(top, :decimals(3), :up, largest - 1) == usual(i128(largest) * 1000)
 }
 
-// Follows the rule's words, by trying each count of the next unit in turn.
+// Tries each count of the next unit in turn, to see if the first that comes to 1000 is past 1100.
 fn model_first_gap(units: [Unit], limit: DecimalLimit) -> Gap? {
   rising = units.reversed()
   for at in 1..rising.size {
@@ -190,8 +204,8 @@ test "a count that comes to exactly 1000 or 1100 is near enough, even in the lar
   expect first_gap(ladder_of(:size, "B={size},KB=9999B"), :decimals(1)) is not none
 }
 
-// Follows the ticket's words, by trying every count of the next unit. Then, as NOTES.md has it, it
-// takes the last count below 1000 if that's better.
+// Where the usual count is 1000 or more, this takes the best of the last count below 1000 and each
+// count of the next unit, up to 1, that the value may have. A tie goes to the next unit.
 fn model_round_early(
   units: [Unit],
   limit: DecimalLimit,
