@@ -56,7 +56,7 @@ pub spec fn has_whole_that_fits(ladder: Ladder, amount: Int) -> Bool {
 }
 
 // **A larger value never gets a smaller amount.**
-pub proof fn keeps_order(
+pub proof fn round_keeps_order(
   ladder: Ladder,
   limit: DecimalLimit,
   direction: Direction,

@@ -173,7 +173,7 @@ pub proof fn early_keeps_order(
     round_early(ladder, limit, direction, larger),
   )
 
-  keeps_order(ladder, limit, direction, smaller, larger)
+  round_keeps_order(ladder, limit, direction, smaller, larger)
   low = round(ladder, limit, direction, smaller)
   high = round(ladder, limit, direction, larger)
   at = unit_position(ladder, low)

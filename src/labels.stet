@@ -3,7 +3,9 @@ import ./answers { Answers }
 import ./decimals { DecimalLimit, Quantity, amount_of, is_allowed, is_allowed_early }
 import ./ladder { Ladder, descends }
 import ./legacy { Kind, Legacy, Part, Unit, Value }
-import ./rounding { Amount, Direction, PartLimit, can_say, distance, is_as_good, round_to_parts }
+import ./rounding {
+  Amount, Direction, PartLimit, fits_in_parts, distance, is_as_good, round_to_parts,
+}
 import ./styles { Style }
 
 // A label's counts and units, before they're put into words.
@@ -232,7 +234,7 @@ fn split(amount: Amount, units: [Unit]) -> List<Part> {
   claim if amount == 0 { result.is_empty() }
   claim every limit: PartLimit {
     every shown in 0..=limit {
-      if can_say(limit, units, shown, amount) {
+      if fits_in_parts(limit, units, shown, amount) {
         stands_for(result) == amount and result.size <= limit - shown
       }
     }

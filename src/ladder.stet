@@ -67,7 +67,7 @@ pub fn Ladder.of(rising: [Unit]) -> Ladder {
 // and is refused after a unit that was resized, since nothing says whether it should follow suit.
 pub fn Ladder.parse(text: Str, known: [Unit]) -> Ladder {
   // **A ladder has only the old module's words, in their order.**
-  claim if succeeds { keeps_order(result.units.reversed(), known) }
+  claim if succeeds { is_in_known_order(result.units.reversed(), known) }
 
   spec entries = text.split(',').remaining()
 
@@ -83,7 +83,7 @@ pub fn Ladder.parse(text: Str, known: [Unit]) -> Ladder {
 
   var rising = List<Unit>(), next_allowed = 0
   for entry in text.split(',') {
-    invariant keeps_order(rising, known)
+    invariant is_in_known_order(rising, known)
     invariant every unit in rising { place(unit, known) < next_allowed }
     invariant rising.size <= entries.size and _rest.remaining() == entries[rising.size..]
     invariant defaults_are_safe(entries, rising, known)
@@ -110,7 +110,7 @@ pub fn Ladder.parse(text: Str, known: [Unit]) -> Ladder {
 }
 
 // Whether the names are all among the known ones, and in their order.
-spec fn keeps_order(rising: [Unit], known: [Unit]) -> Bool {
+spec fn is_in_known_order(rising: [Unit], known: [Unit]) -> Bool {
   every i in 0..rising.size {
     place(rising[i], known) >= 0
       and every j in i + 1..rising.size { place(rising[i], known) < place(rising[j], known) }

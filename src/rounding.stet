@@ -35,9 +35,9 @@ pub fn round_to_parts(
   direction: Direction,
   value: Value,
 ) -> Amount {
-  claim result == rounded(ladder, limit, direction, value)
-  claim result >= 0 and can_say(limit, ladder.units, 0, result) by {
-    rest_can_be_said(limit, direction, ladder.units, 0, value, out_of_reach)
+  claim result == round_recursively(ladder, limit, direction, value)
+  claim result >= 0 and fits_in_parts(limit, ladder.units, 0, result) by {
+    rest_fits_in_parts(limit, direction, ladder.units, 0, value, out_of_reach)
   }
 
   // The count of the largest unit fits in an Int, even where the amount doesn't.
@@ -49,8 +49,8 @@ pub fn round_to_parts(
   for at, unit in ladder.units {
     invariant 0 <= below <= value < below + step and step <= out_of_reach
     invariant 0 <= shown <= limit and (shown > 0) == (below > 0)
-    invariant rounded(ladder, limit, direction, value)
-      == below + rounded_rest(limit, direction, ladder.units[at..], shown, value - below, step)
+    invariant round_recursively(ladder, limit, direction, value)
+      == below + round_rest(limit, direction, ladder.units[at..], shown, value - below, step)
 
     if shown == limit { break }
     whole = (value - below) / unit.size * unit.size

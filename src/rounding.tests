@@ -39,7 +39,7 @@ test "the largest value can round up past the largest Int" {
 }
 
 // Counts out the amount, largest unit first, and sees whether few enough units finish it.
-fn model_can_say(ladder: Ladder, limit: PartLimit, amount: Int) -> Bool {
+fn model_fits_in_parts(ladder: Ladder, limit: PartLimit, amount: Int) -> Bool {
   units = ladder.units.filter(unit => unit.size <= amount)
   var left = amount
   for unit in units.first_items(limit) {
@@ -53,7 +53,7 @@ test "it agrees with a search through all that the ladder can say" (sample: Smal
   small = sample.style()
   sayable = List
     .filled_by(400, amount => Int(amount))
-    .filter(amount => model_can_say(small.ladder, sample.parts, amount))
+    .filter(amount => model_fits_in_parts(small.ladder, sample.parts, amount))
   for value in 0..260 {
     below = sayable.last_where(amount => amount <= value) else panic("0 can be said")
     above = sayable.first_where(amount => amount >= value) else panic("no unit is over 120")

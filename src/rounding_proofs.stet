@@ -25,7 +25,7 @@ pub proof fn nothing_is_closer(
   value: Value,
   other: Int,
 ) {
-  require other >= 0 and can_say(limit, ladder.units, 0, other)
+  require other >= 0 and fits_in_parts(limit, ladder.units, 0, other)
   claim is_as_good(direction, value, round_to_parts(ladder, limit, direction, value), other)
 
   rest_is_closest(limit, direction, ladder.units, 0, value, out_of_reach, other)
@@ -33,11 +33,11 @@ pub proof fn nothing_is_closer(
 
 // Whether the units make up the amount exactly, each taking all that it can, before the limit's
 // parts run out. `shown` parts are already used.
-pub spec fn can_say(limit: PartLimit, units: [Unit], shown: Int, amount: Int) -> Bool {
+pub spec fn fits_in_parts(limit: PartLimit, units: [Unit], shown: Int, amount: Int) -> Bool {
   if amount == 0 { return true }
   if units.size == 0 or shown == limit { return false }
   is_counted = shown > 0 or amount >= units[0].size
-  can_say(limit, units[1..], if is_counted { shown + 1 } else { 0 }, amount % units[0].size)
+  fits_in_parts(limit, units[1..], if is_counted { shown + 1 } else { 0 }, amount % units[0].size)
 }
 
 pub spec fn is_as_good(direction: Direction, value: Int, chosen: Int, other: Int) -> Bool {
@@ -52,11 +52,16 @@ pub spec fn is_as_good(direction: Direction, value: Int, chosen: Int, other: Int
 pub spec fn distance(a: Int, b: Int) -> Int { max(a - b, b - a) }
 
 // `round_to_parts`'s loop as a recursion, so that the lemmas can follow it unit by unit.
-pub spec fn rounded(ladder: Ladder, limit: PartLimit, direction: Direction, value: Int) -> Int {
-  rounded_rest(limit, direction, ladder.units, 0, value, out_of_reach)
+pub spec fn round_recursively(
+  ladder: Ladder,
+  limit: PartLimit,
+  direction: Direction,
+  value: Int,
+) -> Int {
+  round_rest(limit, direction, ladder.units, 0, value, out_of_reach)
 }
 
-spec fn rounded_rest(
+spec fn round_rest(
   limit: PartLimit,
   direction: Direction,
   units: [Unit],
@@ -76,7 +81,7 @@ spec fn rounded_rest(
 
   size = units[0].size
   whole = rest / size * size
-  whole + rounded_rest(
+  whole + round_rest(
     limit,
     direction,
     units[1..],
@@ -101,8 +106,8 @@ proof fn rest_keeps_order(
   step: Int,
 ) {
   require 0 <= a <= b < step
-  claim rounded_rest(limit, direction, units, shown, a, step)
-    <= rounded_rest(limit, direction, units, shown, b, step)
+  claim round_rest(limit, direction, units, shown, a, step)
+    <= round_rest(limit, direction, units, shown, b, step)
 
   if units.size > 0 and shown != limit {
     size = units[0].size
@@ -135,8 +140,8 @@ proof fn rest_is_closest(
   other: Int,
 ) {
   require 0 <= rest < step
-  require other <= 0 or other >= step or can_say(limit, units, shown, other)
-  claim is_as_good(direction, rest, rounded_rest(limit, direction, units, shown, rest, step), other)
+  require other <= 0 or other >= step or fits_in_parts(limit, units, shown, other)
+  claim is_as_good(direction, rest, round_rest(limit, direction, units, shown, rest, step), other)
 
   if units.size > 0 and shown != limit {
     size = units[0].size
@@ -153,7 +158,7 @@ proof fn rest_is_closest(
   }
 }
 
-proof fn rest_can_be_said(
+proof fn rest_fits_in_parts(
   limit: PartLimit,
   direction: Direction,
   units: [Unit],
@@ -163,13 +168,13 @@ proof fn rest_can_be_said(
 ) {
   require 0 <= rest < step
 
-  spec amount = rounded_rest(limit, direction, units, shown, rest, step)
-  claim amount == step or can_say(limit, units, shown, amount)
+  spec amount = round_rest(limit, direction, units, shown, rest, step)
+  claim amount == step or fits_in_parts(limit, units, shown, amount)
 
   if units.size > 0 and shown != limit {
     size = units[0].size
     whole = rest / size * size
-    rest_can_be_said(
+    rest_fits_in_parts(
       limit,
       direction,
       units[1..],

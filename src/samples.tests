@@ -37,17 +37,23 @@ pub const all_limits: List<DecimalLimit> = [
   :digits(4),
 ]
 
-type Gap = Int where 1 <= it <= 12
+type Rise = Int where 1 <= it <= 12
 type FewParts = Int where 1 <= it <= 5
 
 // A style whose units are so small that a test can try every value. They seldom divide each other.
-pub data SmallStyle { gaps: [Gap; 4], unit_count: UnitCount, parts: FewParts, direction: Direction }
+pub data SmallStyle {
+  rises: [Rise; 4],
+  unit_count: UnitCount,
+  parts: FewParts,
+  direction: Direction,
+}
+
 type UnitCount = Int where 1 <= it <= 4
 
 pub fn SmallStyle.style(self) -> Style {
   var units = List<Unit>(), size = 0
   for at, name in ["second", "minute", "hour", "day"][..@unit_count] {
-    size += @gaps[at] * (at + 1)
+    size += @rises[at] * (at + 1)
     units.push(Unit { name, size })
   }
 

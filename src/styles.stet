@@ -34,7 +34,7 @@ pub proof fn larger_is_never_less(style: Style, smaller: Value, larger: Value) {
   Style { ladder, form, direction } = style
   match form {
     :whole_parts(limit) => rounding.parts_keep_order(ladder, limit, direction, smaller, larger)
-    :with_decimals(limit) => decimals.keeps_order(ladder, limit, direction, smaller, larger)
+    :with_decimals(limit) => decimals.round_keeps_order(ladder, limit, direction, smaller, larger)
     :carried_early(limit) => decimals.early_keeps_order(ladder, limit, direction, smaller, larger)
   }
 }
