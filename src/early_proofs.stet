@@ -192,6 +192,13 @@ pub proof fn early_keeps_order(
         ladder.units[at].size,
         ladder.units[at - 1].size,
       )
+    } else {
+      // The smaller value is carried no further than 1 of a unit that the larger is well past.
+      prove high_at < at and ladder.units[at - 1].size <= ladder.units[high_at].size
+      prove round_early(ladder, limit, direction, smaller).amount
+        <= amount_of(ladder.units[at - 1].size)
+      prove round_early(ladder, limit, direction, larger).amount
+        >= count_of(999) * ladder.units[high_at].size
     }
   }
 }
@@ -376,4 +383,14 @@ proof fn next_unit_keeps_order(
 
   // The next unit's counts are much further apart than this one's.
   prove 2 * limit.step(999) * size < limit.step(0) * next_size
+
+  // Each label is as good as the other, where its value may have that one.
+  low = round_in_next_unit(limit, direction, smaller, size, next_size)
+  high = round_in_next_unit(limit, direction, larger, size, next_size)
+  prove is_as_good(direction, amount_of(larger), high.amount, low.amount)
+  prove if reaches_1000(smaller, high.amount, size) {
+    is_as_good(direction, amount_of(smaller), low.amount, high.amount)
+  }
+
+  prove low.amount <= high.amount
 }

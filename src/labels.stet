@@ -62,10 +62,13 @@ fn with_word(said: Quantity, word: Str) -> Text { "{said.count_text()} {word}" }
 // What `text` would return, whether or not it's called.
 pub spec fn new_label(answers: Answers, style: Style, value: Value) -> Text {
   opaque
-  match counts(style, value) {
-    :parts(whole) => answers.words_for(whole)
-    :quantity(said) if said.thousandths == 0 => answers.words_for(whole_part(said))
-    :quantity(said) => with_word(said, answers.plural(said.unit))
+  match style.form {
+    :whole_parts(limit) => answers.words_for(parts(style.ladder, limit, style.direction, value))
+    :with_decimals(_) | :carried_early(_) => {
+      said = quantity(style, value)
+      if said.thousandths == 0 { return answers.words_for(whole_part(said)) }
+      with_word(said, answers.plural(said.unit))
+    }
   }
 }
 

@@ -31,6 +31,7 @@ fn run(command: Command) {
   claim never uses Stdout except [io.write_stdout]
   claim before Legacy.label(_, _) { io.write_stdout never failed }
   claim before io.write_stdout(_) { io.write_stdout never failed }
+  claim if io.write_stdout failed _ { fails io.Error { .. } }
 
   match command {
     :diff(kind, range, options) =>
