@@ -63,14 +63,17 @@ pub fn round(
     above = min(above, in_thousandths(ladder.units[at - 1].size))
   }
 
-  // Labels can say the amounts on each side of the value, and none that lies between them.
   prove low / one == count / one and high <= count / one * one + one
+
+  // The limit allows these two counts.
   prove limit.allows(low) and limit.allows(high)
+
+  // It allows none between them.
   prove every between in low + 1..high { not limit.allows(between) }
+
+  // So labels can say the amounts on each side of the value, and none that lies between them.
   prove below <= exact < above and is_position(ladder.units, at, below)
-  prove can_say(ladder, limit, below) and has_whole_that_fits(ladder, below) by {
-    count_can_be_said(ladder, limit, at, low)
-  }
+  prove can_say(ladder, limit, below) and has_whole_that_fits(ladder, below)
 
   prove if below < exact {
     can_say(ladder, limit, above) and has_whole_that_fits(ladder, above)

@@ -286,8 +286,6 @@ proof fn next_unit_can_be_said(
   require would_carry(limit, value, ladder.units[at].size, ladder.units[at - 1].size)
   require is_last_or_next(limit, value, ladder.units[at].size, ladder.units[at - 1].size, rounded)
   claim has_quantity(ladder, rounded) and can_say_early(ladder, limit, value, rounded)
-
-  prove if rounded.is_early { is_position(ladder.units, at, rounded.amount) }
 }
 
 // No label with a count below 1000 lies between a unit's last count and 1 of the next.
@@ -297,8 +295,6 @@ proof fn none_past_last_count(ladder: Ladder, limit: DecimalLimit, at: Size, oth
   require can_say(ladder, limit, other) and is_short(ladder, other)
   claim other <= limit.last_count() * ladder.units[at].size
     or other >= amount_of(ladder.units[at - 1].size)
-
-  none_between(ladder, limit, at, limit.last_count(), count_of(1000), other)
 }
 
 proof fn no_short_label_is_closer(
