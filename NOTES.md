@@ -47,9 +47,3 @@ printed, decimals and all.
   command line has another fault too, either message may be about that one instead.
 - Options that clash are all named in the refusal. If an N is wrong too, the message is about that.
 - A label's width is its count of characters, with any point and decimals.
-- A span is one change of wording: all of its values have the same old label and the same new one. So
-  two spans can touch. A span is cut at the ends of the range, and its line says if it goes on.
-- `--from` is 0 unless it's given, and `--to` is required. No range is refused for having too many
-  labels.
-- The old module's units are powers of 1024 bytes, and its year is 365 days. It keeps its faults,
-  since it stands for what the dashboard shows today.

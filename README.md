@@ -1,18 +1,25 @@
 # Friendly sizes and durations
 
-A dashboard's old C module (in legacy/) sometimes shows `1024 KB` or `1 hour 60 minutes`. This
-command keeps that module's wording, replaces its choice of units and its rounding, and lists exactly
-which values will be worded differently.
+A dashboard turns numbers of bytes and seconds into labels such as `3 MB` and `2 hours`. Its old C
+module (in legacy/) rounds badly, so it sometimes shows `1024 KB` or `1 hour 60 minutes`. This
+command keeps that module's wording, and replaces its choice of units and its rounding. Before you
+switch the dashboard over, it tells you exactly which values will be worded differently, and how wide
+the labels can get.
 
+## Getting started
 Build it with `stet release -o out/friendly`, which needs a C compiler. Keep the folder out/ together.
 
-## Using it
-Sizes are in bytes and durations in seconds, from 0 to 2^63 - 1.
+There are three commands, and each works on either a `size`, in bytes, or a `duration`, in seconds.
+`old` prints the label that the dashboard shows today, faults and all, and `label` prints the new one.
 
     $ out/friendly old duration 7199
     1 hour 60 minutes
     $ out/friendly label duration 7199
     2 hours
+
+`diff` does the main job. It compares the old and new labels for every value from `--from` to `--to`.
+You have to give `--to`, and `--from` is 0 unless you give it.
+
     $ out/friendly diff size --from 0 --to 2000000000
     1048064..1048575: 1024 KB -> 1 MB
     1073217536..1073741823: 1024 MB -> 1 GB
@@ -21,16 +28,14 @@ Sizes are in bytes and durations in seconds, from 0 to 2^63 - 1.
     widest old label: 7 characters, "1000 KB", first at 1023488
     widest new label: 7 characters, "1000 KB", first at 1023488
 
-Ranges and spans include both ends. `diff` finds the boundaries by bisection, so its time goes by
-the number of labels in the range. On a machine with 4 cores it went through 30,000 to 80,000 a
-second, and was slowest with decimals, where most labels change. Every size there is took a tenth of
-a second, and a thousand years of durations about a second. On a busy machine, the rate has
-been as low as 10,000.
+Each line with an arrow is a *span*, which is one change of wording: all of its values have the same
+old label and the same new one. So two spans can touch. Ranges and spans include both ends. If a span
+goes on past an end of the range, it's cut there, and its line says so. The last four lines sum up
+the whole range, including the values that don't change.
 
-Running many reports at once saves no time. There, 16 reports of those thousand years took 21 to 27
-seconds together, and 17 seconds one after another.
-
-`label` and `diff` take these options:
+## Choosing the new labels
+A label is made of *parts*, such as `2 hours` and `5 minutes`, and each part is a *count* of a unit.
+The units that it may use are its *ladder*. `label` and `diff` take these options:
 
 | Option | What it sets | Default |
 |-|-|-|
@@ -38,8 +43,13 @@ seconds together, and 17 seconds one after another.
 | `--parts N` | How many units a label may span, counting down from its largest | 1 for a size, 2 for a duration |
 | `--decimals N` | One part, whose count may have up to N decimals. N is from 0 to 3 | Whole counts |
 | `--digits N` | One part, whose count may have the decimals that fit in N digits in all. N is from 1 to 4 | Whole counts |
-| `--carry-early` | A count of 1000 or more is given in the next unit, or as the last count below 1000 while that's closer. It needs `--decimals` or `--digits` | Off |
+| `--carry-early` | No count of 1000 or more, except in the largest unit, as described under [Carrying early](#carrying-early) | Off |
 | `--round NAME` | `nearest` (a half goes up), `down` or `up` | `nearest` |
+
+### Ladders
+In the old module, each unit of size is 1024 of the one before, and a year is 365 days. Your ladder
+may leave units out and change their sizes. It has to keep the old names in their order, and its
+sizes have to rise.
 
     $ out/friendly label size 999499 999500 --ladder B,KB=1000,MB=1000KB
     999 KB
@@ -57,6 +67,9 @@ This goes by the size, and not by how it's written: `B,KB=1024,MB`, `hour,day=24
 `B,KB=1000,MB=1048576,GB` are fine. Leaving units out makes no difference, so `KB=1000,GB` is refused.
 
 ### Decimals
+With `--decimals` or `--digits`, a label has just one part, and its count needn't be whole. The two
+options can't be used together, or with `--parts` above 1.
+
     $ out/friendly label duration 5400 7199 --decimals 1
     1.5 hours
     2 hours
@@ -80,15 +93,9 @@ This goes by the size, and not by how it's written: `B,KB=1024,MB`, `hour,day=24
 - With `--digits`, a 0 before the point is a digit, and a whole count is allowed however long it is.
 - Zeros at the end of the decimals are dropped, and so is a point with nothing after it. A count
   that isn't whole takes the old module's plural, as in `0.5 minutes`.
-- The two options can't be used together, or with `--parts` above 1.
-
-Each decimal gives `diff` ten times the labels to list. Every size there is took a second and a half
-with one decimal, and two and a half minutes with three, which make five million spans.
 
 ### Carrying early
-With `--carry-early`, a label whose count would be 1000 or more is rounded in the ladder's next unit
-instead, where its count may be below 1, unless the last count below 1000 is closer. Other labels stay
-as they are, and so do all those in the ladder's largest unit.
+`--carry-early` says `0.99 GB` in place of `1011 MB`. It needs `--decimals` or `--digits`.
 
     $ out/friendly label size 1060000000 --digits 3
     1011 MB
@@ -98,7 +105,13 @@ as they are, and so do all those in the ladder's largest unit.
     $ out/friendly label size 1060000000 --decimals 3 --carry-early
     0.987 GB
 
-A value gets the last count below 1000 for as long as that's the closer label in the direction of
+The flag changes which labels the ladder can say, and a value still gets the closest of those:
+- It takes away the counts of 1000 or more, except in the ladder's largest unit. Only a label that had
+  such a count changes.
+- It adds counts below 1 of the next unit, where the label or the value comes to 1000 or more of the
+  unit below. Without that condition, more decimals could move a label further from its value.
+
+So a value keeps the last count below 1000 for as long as that's the closer label in the direction of
 `--round`. Here 1000 bytes isn't `0.97 KB`, which is less than `999 B`:
 
     $ out/friendly label size 999 1000 1003 1004 --digits 3 --carry-early --round down
@@ -107,8 +120,8 @@ A value gets the last count below 1000 for as long as that's the closer label in
     999 B
     0.98 KB
 
-A count below 1 that comes to less than 1000 of the unit below is only given to a value that has
-reached 1000 of it. Otherwise more decimals could move a label further from its value.
+A carried count is as coarse as its decimals. On `B,KB=5500` with `--decimals 1`, 1400 bytes is
+`0.3 KB`, which stands for 1650.
 
 **A ladder whose units are too far apart is refused** with the flag, whatever the values, the range
 or `--round`. Where the next unit is more than 1000 of a unit, take its least count that `--decimals`
@@ -121,57 +134,37 @@ three, as 0.012 days is 1036.8 seconds. The default ladders are never refused.
     $ out/friendly label duration 3600 --ladder second,day --decimals 3 --carry-early
     0.042 days
 
-### Exit codes
-It exits with 0 whether or not anything changes, with 1 if a span fails its check, and with 2 for a
-wrong command line or a missing part of out/. If its output can't be written, as on a full disk, it
-stops at once with 101, or quietly with 141 after `| head`. It also exits with 101 if the old module
-crashes as it answers, or can't be started.
-
-A small limit on file size keeps the old module from starting, even if the output isn't a file. Under
-bash's `ulimit -f 512`, `label size 1500` prints no label and exits with 101, and so do `old` and
-`diff`. The message wrongly blames "too many open files". They work under `ulimit -f 600`, which is
-600 KB. Some shells count that limit in blocks of 512 bytes, and need twice the number.
-
 ## What's proved
-**Labels.** These rules are about a label's counts and units, for every ladder, option and value:
+`stet prove` checks these rules for every input, and `stet test --scripts` runs the tests.
+
+### Labels
+These rules are about a label's counts and units. They hold for every value, and with every ladder
+and option that the command takes, unless a rule names an option.
 - A larger value never gets a label that stands for a smaller amount.
+- A label stands for the closest amount that the ladder can say, in the chosen direction. What it can
+  say with [decimals](#decimals), and when [carrying early](#carrying-early), is described above.
 - Rounding up to a whole larger unit moves to that unit. No part of a label, even with the parts
   after it, adds up to a larger unit of the ladder.
-- A label stands for the closest amount that the ladder can say in the chosen direction, and has no
-  more parts than were asked for.
-- The units come largest first, each at most once, so there's no `1 hour 1 hour`. There's no
-  `2 hours 0 minutes` either: only an amount of 0 has a count of 0, in the smallest unit.
+- A label has no more parts, and its count no more decimals, than were asked for.
+- The units come largest first, each at most once, so there's no `1 hour 1 hour`.
+- Only an amount of 0 has a count of 0, so there's no `2 hours 0 minutes`. A count is below 1 only in
+  the smallest unit, or if it was carried early.
 - Two values get the same counts and units exactly when they round to the same amount (and, with
   `--carry-early`, in the same unit).
-- Working out the counts never overflows.
-
-Without `--decimals` or `--digits`, the label's text is just what the old module returns for those
-counts and units. With either, putting the count and its word together is only tested.
-
-**Decimals.** All of that holds with `--decimals` or `--digits`, where the ladder can say just the
-labels that are described under [Decimals](#decimals). Also:
-- A count has no more decimals than its option allows. It's below 1 only in the smallest unit, or if
-  it was carried early.
-- A count that isn't whole is turned into digits exactly, with one or more before the point and no 0
-  at the end. Its word is the old module's plural for the unit.
 - Asking for more decimals, or more digits, never moves a label further from its value.
 - With `--decimals 1`, a label is less than 10% off, with 2 less than 1% and with 3 less than 0.1%,
   unless the value is below the ladder's smallest unit, or `--carry-early` changes its label.
+- With `--carry-early`, no count is 1000 or more, except in the ladder's largest unit, and a label
+  whose count is 999 or more is less than 10% off its value.
+- `--carry-early` never changes a label whose count is below 1000, or that's in the largest unit, and
+  never turns a label into 0.
+- Without `--decimals` or `--digits`, a label's text is just what the old module returns for its
+  counts and units. With either, a count that isn't whole is turned into digits exactly, with one or
+  more before the point and no 0 at the end, and its word is the old module's plural for the unit.
+  Putting the count and its word together is then only tested.
 
-**Carrying early.** All of that holds with `--carry-early` too, on each ladder that it takes. Also:
-- No count is 1000 or more, except in the ladder's largest unit.
-- A label whose count is below 1000 without the flag, or that's in the largest unit, is the same
-  with it.
-- The flag never turns a label into 0.
-- A label whose count is 999 or more is less than 10% off its value.
-
-The flag changes what the ladder can say. It takes away the counts of 1000 or more, except in the
-largest unit. It adds counts below 1, as in `0.99 GB`, where the label or the value comes to at least
-1000 of the unit below. So the closest label isn't always in the next unit. The 10% doesn't cover a
-carried count, which is as coarse as its decimals: on `B,KB=5500` with `--decimals 1`, 1400 bytes is
-`0.3 KB`, or 1650.
-
-**Reports.** Whatever the old module answers:
+### Reports
+These rules hold whatever the old module answers:
 - The search covers the range with no hole or overlap. Spans are inside the range, in order, and
   never overlap.
 - The last four lines are printed only after a whole report, and count its spans rightly.
@@ -189,7 +182,8 @@ that it has left. Then, for every range, ladder and option:
   Printing those labels, widths and values is only tested.
 - If values that round differently also get different words, no span fails its check.
 
-**The command.** Once its command line has been read into options:
+### The command
+These rules hold once the command line has been read into options:
 - A `diff` that succeeds has reported on the kind, the range and the options that were given.
 - A ladder has only the old module's words, in their order, and its sizes rise.
 - In a ladder that's accepted, a unit that's written with no `=` has its old size, and so has the unit
@@ -228,3 +222,35 @@ can't see a label that hides between the values that were asked about.
 - Exit code 2 for any other fault, and what `label` and `old` print.
 - The wording of the report's notes, such as `(continues below the range)`.
 - How many probes bisection takes.
+
+## Limits and speed
+A value can be from 0 to 2^63 - 1. `diff` finds the boundaries between labels by bisection, so its
+time goes by the number of labels in the range, and each decimal gives it ten times as many. It
+refuses no range for having too many, though all the durations would take years.
+
+These times were measured on a machine with 4 cores:
+
+| Report | Time |
+|-|-|
+| Every size there is | A tenth of a second |
+| Every size, with one decimal | A second and a half |
+| Every size, with three decimals, which make five million spans | Two and a half minutes |
+| A thousand years of durations | About a second |
+
+That's 30,000 to 80,000 labels a second. It's slowest with decimals, where most labels change, and on
+a busy machine the rate has been as low as 10,000. Running many reports at once saves no time: 16
+reports of those thousand years took 21 to 27 seconds together, and 17 seconds one after another.
+
+## Exit codes
+| Code | What it means |
+|-|-|
+| 0 | The command finished, whether or not any label changes. |
+| 1 | A span failed its check, so the report is incomplete. |
+| 2 | The command line is wrong, or a part of out/ is missing. |
+| 101 | The output couldn't be written, as on a full disk, so the command stopped at once. Or the old module crashed as it answered, or couldn't be started. |
+| 141 | The output's reader has gone, as after `\| head`, so the command stopped quietly. |
+
+A small limit on file size keeps the old module from starting, even if the output isn't a file. Under
+bash's `ulimit -f 512`, `label size 1500` prints no label and exits with 101, and so do `old` and
+`diff`. The message wrongly blames "too many open files". They work under `ulimit -f 600`, which is
+600 KB. Some shells count that limit in blocks of 512 bytes, and need twice the number.
