@@ -4,7 +4,7 @@ import ./decimals { DecimalLimit, Quantity, amount_of, is_allowed, is_allowed_ea
 import ./ladder { Ladder, descends }
 import ./legacy { Kind, Legacy, Part, Unit, Value }
 import ./rounding {
-  Amount, Direction, PartLimit, fits_in_parts, distance, is_as_good, round_to_parts,
+  Amount, Direction, PartLimit, distance, fits_in_parts, is_as_good, round_to_parts,
 }
 import ./styles { Style }
 
